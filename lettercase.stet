@@ -3,6 +3,9 @@
 pub module
 
 import ./core/char_set
+import ./core/language
 
 pub type CharRange = char_set.CharRange
 pub type CharSet = char_set.CharSet
+pub type Language = language.Language
+pub type InvalidLanguage = language.InvalidLanguage
