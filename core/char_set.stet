@@ -5,8 +5,8 @@ pub data CharRange { first: Char, last: Char }
 
 spec fn CharRange.has(self, char: Char) -> Bool { @first <= char <= @last }
 
-// The ranges are frozen so that all the rules that use a large set share one copy of it.
-pub type CharSet { ranges: Frozen<List<CharRange>> }
+// Ranges that touch are merged, and a lookup is a binary search.
+pub type CharSet { ranges: List<CharRange> }
   claim are_in_order(@ranges)
 
 CharSet is Equal
@@ -38,7 +38,7 @@ pub fn CharSet.of_ranges(ranges: [CharRange]) -> CharSet {
     add_range(edit merged, range)
   }
 
-  CharSet { ranges: Frozen.of(merged) }
+  CharSet { ranges: merged }
 }
 
 fn add_range(edit merged: List<CharRange>, range: CharRange) {
@@ -74,7 +74,7 @@ pub fn CharSet.union(self, other: CharSet) -> CharSet {
     result.includes(char) == (@includes(char) or other.includes(char))
   }
 
-  CharSet.of_ranges(@ranges[..] + other.ranges[..])
+  CharSet.of_ranges(@ranges + other.ranges)
 }
 
 pub fn CharSet.is_empty(self) -> Bool { @ranges.is_empty() }
