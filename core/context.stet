@@ -23,8 +23,20 @@ spec fn is_whole_run(chars: [Char], skipped: CharSet, span: Span) -> Bool {
 
 pub fn Context.new(text: Str) -> Context { Context { chars: text.char_list() } }
 
-// Says whether the character at this position meets the condition.
-pub fn Context.meets(edit self, condition: Condition, at: Size) -> Bool {
+// Says whether the character at this position meets every one of the conditions.
+pub fn Context.meets_all(edit self, conditions: [Condition], at: Size) -> Bool {
+  require at < @chars.size
+  claim @chars == old @chars
+  claim result == conditions.all(condition => condition.holds(@chars, at))
+
+  for condition in conditions {
+    if not @meets(condition, at) { return false }
+  }
+
+  true
+}
+
+fn Context.meets(edit self, condition: Condition, at: Size) -> Bool {
   require at < @chars.size
   claim @chars == old @chars
   claim result == condition.holds(@chars, at)

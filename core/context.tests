@@ -5,7 +5,7 @@ const marks = CharSet.of("^~")
 fn matches(conditions: [Condition], text: Str) -> Text {
   var context = Context(text), line = ""
   for at in 0..text.char_count() {
-    line.push(if conditions.all(condition => context.meets(condition, at)) { '*' } else { '.' })
+    line.push(if context.meets_all(conditions, at) { '*' } else { '.' })
   }
 
   line
