@@ -1,0 +1,82 @@
+// Finds the rule to use for a character, without going through the whole list.
+
+import ./context { Context }
+import ./language { Language }
+import ./rule { Operation, Request, Rule, applies, is_winner, rank }
+
+// A rule's id is its position in `rules`.
+pub type RuleIndex { pub readonly rules: List<Rule>, ids: Map<Char, List<Size>> }
+  claim is_index_of(@ids, @rules)
+
+spec fn is_index_of(index: Map<Char, List<Size>>, rules: [Rule]) -> Bool {
+  has_only_rules = every char, ids in index {
+    every id in ids { id < rules.size and rules[id].from == char }
+  }
+
+  has_every_rule = every id in 0..rules.size {
+    index.get(rules[id].from) is some(ids) and ids.has(id)
+  }
+
+  has_only_rules and has_every_rule
+}
+
+pub fn RuleIndex.new(take rules: List<Rule>) -> RuleIndex {
+  claim result.rules == old rules
+
+  var ids = Map<Char, List<Size>>()
+  for id, rule in rules {
+    invariant is_index_of(ids, rules[..id])
+
+    ids.get_or_insert(rule.from, []).push(id)
+  }
+
+  RuleIndex { rules, ids }
+}
+
+// Returns the ids of a character's rules, for every operation and language.
+pub fn RuleIndex.ids_for(self, char: Char) -> [Size] {
+  claim every id in result { id < @rules.size and @rules[id].from == char }
+  claim every id in 0..@rules.size {
+    if @rules[id].from == char { result.has(id) }
+  }
+
+  ids = @ids.get(char) else return []
+  ids
+}
+
+// Returns the id of the rule to use at this position, or none if no rule applies.
+pub fn RuleIndex.winner(
+  self,
+  operation: Operation,
+  language: Language,
+  edit context: Context,
+  at: Size,
+) -> Size? {
+  require at < context.chars.size
+  spec request = Request { operation, language, chars: old context.chars }
+  claim context.chars == old context.chars
+  claim if result is some(id) { is_winner(@rules, id, request, at) }
+  claim if result is none { not @rules.any(rule => applies(rule, request, at)) }
+
+  ids = @ids_for(context.chars[at])
+  var best: Size? = none
+  for done, id in ids {
+    invariant context.chars == request.chars
+    invariant if best is some(leader) {
+      leader < @rules.size and applies(@rules[leader], request, at)
+    }
+
+    invariant every other in ids[..done] {
+      if applies(@rules[other], request, at) {
+        best is some(leader) and rank(@rules, other) <= rank(@rules, leader)
+      }
+    }
+
+    rule = @rules[id]
+    if rule.operation != operation or not rule.language.covers(language) { continue }
+    if best is some(leader) and rank(@rules, id) < rank(@rules, leader) { continue }
+    if context.meets_all(rule.conditions, at) { best = id }
+  }
+
+  best
+}
