@@ -1,16 +1,22 @@
 // Converts text by a list of rules.
 
 import ./context { Context }
+import ./folding { UnstableFold }
 import ./language { Language }
 import ./rule { Operation, Request, Rule, converted, winner_is_used }
 import ./rule_index { RuleIndex }
 
 pub type CaseTable { index: RuleIndex }
+  claim folding.is_stable(@index.rules)
 
-pub fn CaseTable.new(take rules: List<Rule>) -> CaseTable {
-  claim result.rules() == old rules
+// Refuses rules by which folded text could change if it were folded again.
+pub fn CaseTable.new(take rules: List<Rule>) -> CaseTable fails UnstableFold {
+  claim succeeds == folding.is_stable(old rules)
+  claim if succeeds { result.rules() == old rules }
 
-  CaseTable { index: RuleIndex(rules) }
+  index = RuleIndex(rules)
+  folding.check_stable(index)
+  CaseTable { index }
 }
 
 pub fn CaseTable.rules(self) -> [Rule] { @index.rules }
@@ -25,6 +31,22 @@ pub fn CaseTable.lower(self, text: Str, language: Language = Language.general())
   claim result.bytes == @expected(:lower, text, language)
 
   @convert(:lower, text, language)
+}
+
+// Returns a form for comparing without regard to case. It isn't meant to be displayed.
+pub fn CaseTable.fold(self, text: Str, language: Language = Language.general()) -> Text {
+  claim result.bytes == @expected(:fold, text, language)
+
+  @convert(:fold, text, language)
+}
+
+pub fn CaseTable.equals_ignoring_case(
+  self,
+  a: Str,
+  b: Str,
+  language: Language = Language.general(),
+) -> Bool {
+  @fold(a, language) == @fold(b, language)
 }
 
 pub spec fn CaseTable.expected(self, operation: Operation, text: Str, language: Language) -> [u8] {

@@ -3,7 +3,7 @@
 import ./condition { Condition }
 import ./language { Language }
 
-pub type Operation = upper | lower
+pub type Operation = upper | lower | fold
 
 // Replaces one character with any number of them, in text whose language `language` covers, if all
 // of the conditions hold.
@@ -17,6 +17,7 @@ pub data Rule {
 
 pub fn Rule.upper(from: Char, take to: Text) -> Rule { Rule { operation: :upper, from, to } }
 pub fn Rule.lower(from: Char, take to: Text) -> Rule { Rule { operation: :lower, from, to } }
+pub fn Rule.fold(from: Char, take to: Text) -> Rule { Rule { operation: :fold, from, to } }
 
 pub fn Rule.only_in(take self, take language: Language) -> Rule { Rule { ..self, language } }
 

@@ -1,0 +1,58 @@
+import lettercase { CaseTable, CharSet, Condition, Language, Rule }
+
+const turkish = Language("tr")
+
+fn sample() -> CaseTable {
+  CaseTable([
+    Rule.fold('S', "s"),
+    Rule.fold('ß', "ss"),
+    Rule.fold('I', "i"),
+    Rule.fold('I', "ı").only_in(turkish),
+    Rule.fold('İ', "i").only_in(turkish),
+  ])
+}
+
+fn refusal(take rules: List<Rule>) -> Text? {
+  _ = CaseTable(rules) catch error { return "{error}" }
+  none
+}
+
+expect sample().fold("ISß!") == "isss!"
+expect sample().fold("Iİ", turkish) == "ıi"
+expect sample().equals_ignoring_case("iß", "ISS")
+expect not sample().equals_ignoring_case("iß", "ISS", turkish)
+
+test "a fold whose result would fold again is refused" {
+  expect refusal([Rule.fold('ẞ', "ß"), Rule.fold('ß', "ss")])
+    == "folding 'ẞ' (U+1E9E) gives 'ß' (U+00DF), which isn't folded"
+  expect CaseTable([Rule.fold('a', "aa")]) fails :chain(_)
+  expect CaseTable([Rule.fold('a', "xb"), Rule.fold('b', "")]) fails :chain(_)
+}
+
+test "a chain in just one language is refused, until that language overrides its start" {
+  german = Language("de")
+  rules: List<Rule> = [Rule.fold('Ä', "ä"), Rule.fold('ä', "ae").only_in(german)]
+  expect refusal(rules)
+    == "folding 'Ä' (U+00C4) gives 'ä' (U+00E4), which isn't folded in language de"
+
+  mended = CaseTable(rules + [Rule.fold('Ä', "ae").only_in(german)])
+  expect mended.fold("Ää", german) == "aeae"
+  expect mended.fold("Ää") == "ää"
+}
+
+test "rules of different languages don't form a chain" {
+  expect refusal([
+    Rule.fold('a', "b").only_in(turkish),
+    Rule.fold('b', "a").only_in(Language("de")),
+  ]) is none
+}
+
+test "a language can turn a fold off, by folding a character to itself" {
+  cases = CaseTable([Rule.fold('ß', "ss"), Rule.fold('ß', "ß").only_in(turkish)])
+  expect cases.fold("ß", turkish) == "ß"
+}
+
+test "a fold with a condition is refused" {
+  rule = Rule.fold('a', "b").when([Condition.followed_by(CharSet.of("b"))])
+  expect refusal([rule]) == "the fold rule for 'a' (U+0061) can't have conditions"
+}
