@@ -1,0 +1,65 @@
+// The package's promises, as laws about its public calls. Nothing here is built.
+
+part proofs/lemmas
+
+import ./core/case_table { CaseTable }
+import ./core/folding { folds_by, is_chain, is_stable }
+import ./core/language { Language }
+import ./core/rule {
+  Operation, Request, Rule, applies, converted, is_winner, rank, replacement, winner_is_used,
+}
+
+pub proof fn folding_twice_changes_nothing(
+  cases: CaseTable,
+  text: Str,
+  folded: Str,
+  language: Language,
+) {
+  require folded == cases.fold(text, language)
+  claim cases.fold(folded, language) == folded
+
+  spec first = Request { operation: :fold, language, chars: text.chars.remaining() }
+  spec second = Request { operation: :fold, language, chars: folded.chars.remaining() }
+  folded_text_is_settled(cases.rules(), first, first.chars.size)
+  chars_are_code_points(folded)
+  prove every at in 0..second.chars.size { is_kept(cases.rules(), second, at) } by {
+    settled_char_is_kept(cases.rules(), second, at)
+  }
+
+  kept_text_is_unchanged(cases.rules(), second, folded)
+}
+
+pub proof fn unmapped_text_is_untouched(
+  cases: CaseTable,
+  operation: Operation,
+  text: Str,
+  language: Language,
+) {
+  require every rule in cases.rules() {
+    if rule.operation == operation and rule.language.covers(language) {
+      not text.chars.remaining().has(rule.from)
+    }
+  }
+
+  claim cases.convert(operation, text, language) == text
+
+  kept_text_is_unchanged(
+    cases.rules(),
+    Request { operation, language, chars: text.chars.remaining() },
+    text,
+  )
+}
+
+// Where one of a language's own rules applies, the character is replaced by such a rule.
+pub proof fn own_rule_beats_general(rules: [Rule], own: Int, request: Request, at: Int) {
+  require 0 <= own < rules.size,
+    applies(rules[own], request, at),
+    not rules[own].language.is_general()
+  claim any rule in rules {
+    applies(rule, request, at)
+      and not rule.language.is_general()
+      and replacement(rules, request, at) == rule.to.bytes
+  }
+
+  winner_is_used(rules, best_rule(rules, own, request, at, rules.size), request, at)
+}
