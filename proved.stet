@@ -3,7 +3,7 @@
 part proofs/lemmas
 
 import ./core/case_table { CaseTable }
-import ./core/folding { folds_by, is_chain, is_stable }
+import ./core/folding
 import ./core/language { Language }
 import ./core/rule {
   Operation, Request, Rule, applies, converted, is_winner, rank, replacement, winner_is_used,
@@ -18,15 +18,7 @@ pub proof fn folding_twice_changes_nothing(
   require folded == cases.fold(text, language)
   claim cases.fold(folded, language) == folded
 
-  spec first = Request { operation: :fold, language, chars: text.chars.remaining() }
-  spec second = Request { operation: :fold, language, chars: folded.chars.remaining() }
-  folded_text_is_settled(cases.rules(), first, first.chars.size)
-  chars_are_code_points(folded)
-  prove every at in 0..second.chars.size { is_kept(cases.rules(), second, at) } by {
-    settled_char_is_kept(cases.rules(), second, at)
-  }
-
-  kept_text_is_unchanged(cases.rules(), second, folded)
+  folding.stable_rules_keep_folded_text(cases.rules(), language, text, folded)
 }
 
 pub proof fn unmapped_text_is_untouched(

@@ -1,64 +1,29 @@
 // Checks that a table's fold rules leave folded text alone, in every language.
 
+part proofs/folding
+
 import ./language { Language }
-import ./rule { Rule, rank }
+import ./rule { Request, Rule, converted, expected, is_winner, rank, replacement }
 import ./rule_index { RuleIndex }
 
 pub type UnstableFold = has_conditions(Char) | chain(FoldChain)
 
-// In this language, `from` folds to text that contains `through`, which folds to something else.
-pub data FoldChain { language: Language, from: Char, through: Char }
+// In this language, `from` folds to `once`, and that folds to something different.
+pub data FoldChain { language: Language, from: Char, once: Text, twice: Text }
 
 UnstableFold is Shown {
   fn text(self) -> Text {
     match self {
       :has_conditions(from) => "the fold rule for {describe(from)} can't have conditions"
-      :chain(FoldChain { language, from, through }) => {
+      :chain(FoldChain { language, from, once, twice }) => {
         place = if language.is_general() { "" } else { " in language {language}" }
-        "folding {describe(from)} gives {describe(through)}, which isn't folded{place}"
+        "{describe(from)} folds to \"{once}\" and then to \"{twice}\"{place}"
       }
     }
   }
 }
 
 fn describe(char: Char) -> Text { "'{char}' (U+{Int(char).hex(4).upper_ascii()})" }
-
-pub spec fn is_stable(rules: [Rule]) -> Bool {
-  has_no_conditions(rules) and every first in 0..rules.size { starts_no_chain(rules, first) }
-}
-
-spec fn has_no_conditions(rules: [Rule]) -> Bool {
-  every rule in rules {
-    if rule.operation == :fold { rule.conditions.is_empty() }
-  }
-}
-
-spec fn starts_no_chain(rules: [Rule], first: Int) -> Bool {
-  every second in 0..rules.size {
-    every language: Language { not is_chain(rules, first, second, language) }
-  }
-}
-
-// The language folds by both rules, and the second changes a character that the first produces.
-pub spec fn is_chain(rules: [Rule], first: Int, second: Int, language: Language) -> Bool {
-  folds_by(rules, first, language)
-    and folds_by(rules, second, language)
-    and rules[first].to.chars.remaining().has(rules[second].from)
-    and rules[second].to.bytes != utf8_of(Int(rules[second].from))
-}
-
-// Of the rules that fold a character in this language, this one has the highest rank.
-pub spec fn folds_by(rules: [Rule], id: Int, language: Language) -> Bool {
-  0 <= id < rules.size and can_fold(rules[id], language) and every other in 0..rules.size {
-    if rules[other].from == rules[id].from and can_fold(rules[other], language) {
-      rank(rules, other) <= rank(rules, id)
-    }
-  }
-}
-
-fn can_fold(rule: Rule, language: Language) -> Bool {
-  rule.operation == :fold and rule.language.covers(language)
-}
 
 pub fn check_stable(index: RuleIndex) fails UnstableFold {
   claim succeeds == is_stable(index.rules)
@@ -70,56 +35,96 @@ pub fn check_stable(index: RuleIndex) fails UnstableFold {
     }
   }
 
-  for first in 0..index.rules.size {
-    if find_chain(index, first) is some(chain) { fail :chain(chain) }
+  // Any other language folds like the narrowest of these that covers it.
+  languages = fold_languages(index.rules)
+  for language in languages { check_stable_in(index, language) }
+
+  prove every other: Language { is_stable_in(index.rules, other) } by {
+    named_languages_are_enough(index.rules, languages, other)
   }
 }
 
-fn find_chain(index: RuleIndex, first: Size) -> FoldChain? {
-  require first < index.rules.size
-  claim (result is none) == starts_no_chain(index.rules, first)
+fn fold_languages(rules: [Rule]) -> List<Language> {
+  claim names_all_languages(rules, result)
 
-  rule = index.rules[first]
-  if rule.operation != :fold { return none }
+  var languages: List<Language> = [Language.general()]
+  for at, rule in rules {
+    invariant names_all_languages(rules[..at], languages)
 
-  produced = rule.to.char_list()
-  for second in produced.flat_map(char => copy index.ids_for(char)) {
-    next = index.rules[second]
-    if next.to != "{next.from}" and shared_language(index, first, second) is some(language) {
-      prove is_chain(index.rules, first, second, language)
-      return FoldChain { language, from: rule.from, through: next.from }
+    if rule.operation == :fold and not languages.has(rule.language) {
+      languages.push(rule.language)
     }
   }
 
-  none
+  languages
 }
 
-// Returns a language that folds by both rules, if there is one. Only the narrower of their two
-// languages has to be tried, since a still narrower one can only add rules that beat them.
-fn shared_language(index: RuleIndex, first: Size, second: Size) -> Language? {
-  require first < index.rules.size, second < index.rules.size
-  claim if result is some(language) {
-    folds_by(index.rules, first, language) and folds_by(index.rules, second, language)
-  } else {
-    every language: Language {
-      not (folds_by(index.rules, first, language) and folds_by(index.rules, second, language))
+fn check_stable_in(index: RuleIndex, language: Language) fails UnstableFold {
+  proved require has_no_conditions(index.rules)
+  claim succeeds == is_stable_in(index.rules, language)
+
+  for rule in index.rules {
+    if rule.operation == :fold and find_chain(index, language, rule.from) is some(chain) {
+      fail :chain(chain)
     }
   }
-
-  a = index.rules[first].language
-  b = index.rules[second].language
-  narrower = if a.covers(b) { b } else { a }
-  if is_used(index, first, narrower) and is_used(index, second, narrower) { narrower } else { none }
 }
 
-fn is_used(index: RuleIndex, id: Size, language: Language) -> Bool {
-  require id < index.rules.size
-  claim result == folds_by(index.rules, id, language)
+fn find_chain(index: RuleIndex, language: Language, from: Char) -> FoldChain? {
+  proved require has_no_conditions(index.rules)
+  claim (result is none)
+    == is_folded(index.rules, language, folded_code(index.rules, language, Int(from)))
 
-  rules = index.rules
-  rivals = index.ids_for(rules[id].from)
-  can_fold(rules[id], language)
-    and not rivals.any(
-      rival => can_fold(rules[rival], language) and rank(rules, id) < rank(rules, rival)
-    )
+  once = index.convert(:fold, "{from}", language)
+  twice = index.convert(:fold, once, language)
+  proof utf8_one(Int(from))
+  proof fold_ignores_context(index.rules, "{from}", language)
+  proof fold_ignores_context(index.rules, once, language)
+  if once == twice { none } else { FoldChain { language, from, once, twice } }
+}
+
+// No fold rule has conditions, and in every language, what a character folds to is folded.
+pub spec fn is_stable(rules: [Rule]) -> Bool {
+  has_no_conditions(rules) and every language: Language { is_stable_in(rules, language) }
+}
+
+spec fn has_no_conditions(rules: [Rule]) -> Bool {
+  every rule in rules {
+    if rule.operation == :fold { rule.conditions.is_empty() }
+  }
+}
+
+spec fn is_stable_in(rules: [Rule], language: Language) -> Bool {
+  every rule in rules {
+    if rule.operation == :fold {
+      is_folded(rules, language, folded_code(rules, language, Int(rule.from)))
+    }
+  }
+}
+
+spec fn is_folded(rules: [Rule], language: Language, text: [u8]) -> Bool {
+  folded_codes(rules, language, utf8_chars(text)) == text
+}
+
+spec fn folded_codes(rules: [Rule], language: Language, codes: [Int]) -> [u8] {
+  last = codes.last() else return []
+  folded_codes(rules, language, codes[..codes.size - 1]) + folded_code(rules, language, last)
+}
+
+spec fn folded_code(rules: [Rule], language: Language, code: Int) -> [u8] {
+  match range_list(0, rules.size).find_where(id => folds_by(rules, id, language, code)) {
+    some(id) => rules[id].to.bytes
+    none => if 0 <= code <= 0x10ffff { utf8_of(code) } else { [] }
+  }
+}
+
+// Of the rules that fold a code point in this language, this one has the highest rank.
+spec fn folds_by(rules: [Rule], id: Int, language: Language, code: Int) -> Bool {
+  0 <= id < rules.size and can_fold(rules[id], language, code) and every other in 0..rules.size {
+    if can_fold(rules[other], language, code) { rank(rules, other) <= rank(rules, id) }
+  }
+}
+
+spec fn can_fold(rule: Rule, language: Language, code: Int) -> Bool {
+  rule.operation == :fold and Int(rule.from) == code and rule.language.covers(language)
 }

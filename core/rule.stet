@@ -66,6 +66,12 @@ pub spec fn converted(rules: [Rule], request: Request, count: Int) -> [u8] {
   converted(rules, request, count - 1) + replacement(rules, request, count - 1)
 }
 
+// What a whole text turns into.
+pub spec fn expected(rules: [Rule], operation: Operation, text: Str, language: Language) -> [u8] {
+  chars = text.chars.remaining()
+  converted(rules, Request { operation, language, chars }, chars.size)
+}
+
 // No two rules have the same rank, so a winner is the only one.
 pub proof fn winner_is_used(rules: [Rule], id: Int, request: Request, at: Int) {
   require is_winner(rules, id, request, at)

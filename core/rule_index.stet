@@ -1,8 +1,10 @@
-// Finds the rule to use for a character, without going through the whole list.
+// Applies a list of rules to text, looking only at each character's own rules.
 
 import ./context { Context }
 import ./language { Language }
-import ./rule { Operation, Request, Rule, applies, is_winner, rank }
+import ./rule {
+  Operation, Request, Rule, applies, converted, expected, is_winner, rank, winner_is_used,
+}
 
 // A rule's id is its position in `rules`.
 pub type RuleIndex { pub readonly rules: List<Rule>, ids: Map<Char, List<Size>> }
@@ -33,8 +35,30 @@ pub fn RuleIndex.new(take rules: List<Rule>) -> RuleIndex {
   RuleIndex { rules, ids }
 }
 
+pub fn RuleIndex.convert(self, operation: Operation, text: Str, language: Language) -> Text {
+  claim result.bytes == expected(@rules, operation, text, language)
+
+  var context = Context(text), output = ""
+  spec request = Request { operation, language, chars: context.chars }
+  output.reserve(text.size)
+  for at in 0..context.chars.size {
+    invariant context.chars == request.chars
+    invariant output.bytes == converted(@rules, request, at)
+
+    match @winner(operation, language, edit context, at) {
+      some(id) => {
+        proof winner_is_used(@rules, id, request, at)
+        output.add(@rules[id].to)
+      }
+      none => output.push_char(context.chars[at])
+    }
+  }
+
+  output
+}
+
 // Returns the ids of a character's rules, for every operation and language.
-pub fn RuleIndex.ids_for(self, char: Char) -> [Size] {
+fn RuleIndex.ids_for(self, char: Char) -> [Size] {
   claim every id in result { id < @rules.size and @rules[id].from == char }
   claim every id in 0..@rules.size {
     if @rules[id].from == char { result.has(id) }
@@ -45,7 +69,7 @@ pub fn RuleIndex.ids_for(self, char: Char) -> [Size] {
 }
 
 // Returns the id of the rule to use at this position, or none if no rule applies.
-pub fn RuleIndex.winner(
+fn RuleIndex.winner(
   self,
   operation: Operation,
   language: Language,

@@ -24,7 +24,7 @@ expect not sample().equals_ignoring_case("iß", "ISS", turkish)
 
 test "a fold whose result would fold again is refused" {
   expect refusal([Rule.fold('ẞ', "ß"), Rule.fold('ß', "ss")])
-    == "folding 'ẞ' (U+1E9E) gives 'ß' (U+00DF), which isn't folded"
+    == `'ẞ' (U+1E9E) folds to "ß" and then to "ss"`
   expect CaseTable([Rule.fold('a', "aa")]) fails :chain(_)
   expect CaseTable([Rule.fold('a', "xb"), Rule.fold('b', "")]) fails :chain(_)
 }
@@ -32,8 +32,7 @@ test "a fold whose result would fold again is refused" {
 test "a chain in just one language is refused, until that language overrides its start" {
   german = Language("de")
   rules: List<Rule> = [Rule.fold('Ä', "ä"), Rule.fold('ä', "ae").only_in(german)]
-  expect refusal(rules)
-    == "folding 'Ä' (U+00C4) gives 'ä' (U+00E4), which isn't folded in language de"
+  expect refusal(rules) == `'Ä' (U+00C4) folds to "ä" and then to "ae" in language de`
 
   mended = CaseTable(rules + [Rule.fold('Ä', "ae").only_in(german)])
   expect mended.fold("Ää", german) == "aeae"
@@ -55,4 +54,9 @@ test "a language can turn a fold off, by folding a character to itself" {
 test "a fold with a condition is refused" {
   rule = Rule.fold('a', "b").when([Condition.followed_by(CharSet.of("b"))])
   expect refusal([rule]) == "the fold rule for 'a' (U+0061) can't have conditions"
+}
+
+test "a fold may produce a character that folds, if the result as a whole is stable" {
+  cases = CaseTable([Rule.fold('a', ""), Rule.fold('ẞ', "ẞa")])
+  expect cases.fold(each("ẞ", "ẞa")) == "ẞa"
 }

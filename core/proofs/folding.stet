@@ -1,0 +1,147 @@
+// Why checking single characters in a few languages is enough for every text in every language.
+
+part of folding
+
+// Without conditions, a text is folded one character at a time.
+proof fn fold_ignores_context(rules: [Rule], text: Str, language: Language) {
+  require has_no_conditions(rules)
+  claim expected(rules, :fold, text, language) == folded_codes(rules, language, utf8_chars(text))
+
+  spec request = Request { operation: :fold, language, chars: text.chars.remaining() }
+  chars_are_code_points(text)
+  prefix_ignores_context(rules, request, utf8_chars(text), request.chars.size)
+}
+
+proof fn chars_are_code_points(text: Str) {
+  claim text.chars.remaining().map(char => Int(char)) == utf8_chars(text)
+}
+
+proof fn prefix_ignores_context(rules: [Rule], request: Request, codes: [Int], count: Int) {
+  require has_no_conditions(rules), request.operation == :fold
+  require codes == request.chars.map(char => Int(char)), 0 <= count <= codes.size
+  claim converted(rules, request, count) == folded_codes(rules, request.language, codes[..count])
+
+  if count > 0 {
+    prefix_ignores_context(rules, request, codes, count - 1)
+    char_ignores_context(rules, request, count - 1)
+  }
+}
+
+proof fn char_ignores_context(rules: [Rule], request: Request, at: Int) {
+  require has_no_conditions(rules), request.operation == :fold, 0 <= at < request.chars.size
+
+  spec code = Int(request.chars[at])
+  claim replacement(rules, request, at) == folded_code(rules, request.language, code)
+
+  prove every id in 0..rules.size {
+    is_winner(rules, id, request, at) == folds_by(rules, id, request.language, code)
+  }
+}
+
+spec fn names_all_languages(rules: [Rule], languages: [Language]) -> Bool {
+  languages.has(Language.general()) and every rule in rules {
+    if rule.operation == :fold { languages.has(rule.language) }
+  }
+}
+
+proof fn named_languages_are_enough(rules: [Rule], named: [Language], language: Language) {
+  require names_all_languages(rules, named), every each in named { is_stable_in(rules, each) }
+  claim is_stable_in(rules, language)
+
+  spec nearest = narrowest_covering(named, language)
+  prove have_same_folds(rules, language, nearest)
+  prove every rule in rules {
+    if rule.operation == :fold {
+      is_folded(rules, language, folded_code(rules, language, Int(rule.from)))
+    }
+  } by {
+    code_folds_alike(rules, language, nearest, Int(rule.from))
+    codes_fold_alike(
+      rules,
+      language,
+      nearest,
+      utf8_chars(folded_code(rules, language, Int(rule.from))),
+    )
+  }
+}
+
+spec fn narrowest_covering(named: [Language], language: Language) -> Language {
+  claim result.covers(language), result == Language.general() or named.has(result)
+  claim every each in named { each.covers(language) == each.covers(result) }
+
+  last = named.last() else return Language.general()
+  best = narrowest_covering(named[..named.size - 1], language)
+  if last.covers(language) and best.covers(last) { last } else { best }
+}
+
+spec fn have_same_folds(rules: [Rule], a: Language, b: Language) -> Bool {
+  every rule in rules {
+    if rule.operation == :fold { rule.language.covers(a) == rule.language.covers(b) }
+  }
+}
+
+proof fn code_folds_alike(rules: [Rule], a: Language, b: Language, code: Int) {
+  require have_same_folds(rules, a, b)
+  claim folded_code(rules, a, code) == folded_code(rules, b, code)
+
+  prove every id in 0..rules.size { folds_by(rules, id, a, code) == folds_by(rules, id, b, code) }
+}
+
+proof fn codes_fold_alike(rules: [Rule], a: Language, b: Language, codes: [Int]) {
+  require have_same_folds(rules, a, b)
+  claim folded_codes(rules, a, codes) == folded_codes(rules, b, codes)
+
+  if codes.last() is some(last) {
+    codes_fold_alike(rules, a, b, codes[..codes.size - 1])
+    code_folds_alike(rules, a, b, last)
+  }
+}
+
+pub proof fn stable_rules_keep_folded_text(
+  rules: [Rule],
+  language: Language,
+  text: Str,
+  folded: Str,
+) {
+  require is_stable(rules), folded.bytes == expected(rules, :fold, text, language)
+  claim expected(rules, :fold, folded, language) == folded.bytes
+
+  fold_ignores_context(rules, text, language)
+  fold_ignores_context(rules, folded, language)
+  chars_are_code_points(text)
+  chars_fold_once(rules, language, text.chars.remaining())
+}
+
+proof fn chars_fold_once(rules: [Rule], language: Language, chars: [Char]) {
+  require is_stable_in(rules, language)
+
+  spec folded = folded_codes(rules, language, chars.map(char => Int(char)))
+  claim is_utf8(folded) and is_folded(rules, language, folded)
+
+  if chars.last() is some(last) {
+    spec earlier = chars[..chars.size - 1]
+    spec head = folded_codes(rules, language, earlier.map(char => Int(char)))
+    spec tail = folded_code(rules, language, Int(last))
+    chars_fold_once(rules, language, earlier)
+    char_folds_once(rules, language, last)
+    prove folded == head + tail
+    utf8_chars_join(head, tail)
+    folds_join(rules, language, utf8_chars(head), utf8_chars(tail))
+  }
+}
+
+proof fn char_folds_once(rules: [Rule], language: Language, char: Char) {
+  require is_stable_in(rules, language)
+
+  spec folded = folded_code(rules, language, Int(char))
+  claim is_utf8(folded) and is_folded(rules, language, folded)
+
+  utf8_one(Int(char))
+}
+
+proof fn folds_join(rules: [Rule], language: Language, a: [Int], b: [Int]) {
+  claim folded_codes(rules, language, a + b)
+    == folded_codes(rules, language, a) + folded_codes(rules, language, b)
+
+  if b.size > 0 { folds_join(rules, language, a, b[..b.size - 1]) }
+}

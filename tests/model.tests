@@ -1,0 +1,123 @@
+// Compares the package with a slow model, on generated tables. There are only four characters and
+// four languages, so that rules often compete.
+
+import lettercase { CaseTable, CharSet, Condition, Language, Operation, Rule, Side }
+
+type Letter = a | b | c | d
+
+table Dialect | tag: Str {
+  general     | ""
+  german      | "de"
+  swiss       | "de-CH"
+  turkish     | "tr"
+}
+
+type Look { side: Side, wanted: [Letter; 2], skipping: [Letter; 2], is_negated: Bool }
+
+type Entry {
+  operation: Operation,
+  from: Letter,
+  to: [Letter?; 2],
+  dialect: Dialect,
+  looks: [Look?; 2],
+}
+
+// Each takes a different number of bytes.
+table glyph(letter: Letter) -> Char {
+  :a => 'a'
+  :b => 'ß'
+  :c => 'ẞ'
+  :d => '𐐀'
+}
+
+fn spell(letters: [Letter]) -> Text { Text.from_chars(letters.map(glyph)) }
+
+fn Entry.output(self) -> Text { spell(@to.filter_map(letter => letter)) }
+
+fn Entry.rule(self) -> Rule {
+  conditions = @looks.filter_map(look => look).map(look => Condition {
+    side: look.side,
+    wanted: CharSet.of(spell(look.wanted)),
+    skipping: CharSet.of(spell(look.skipping)),
+    is_negated: look.is_negated,
+  })
+
+  Rule {
+    operation: @operation,
+    from: glyph(@from),
+    to: @output(),
+    language: Language(@dialect.tag),
+    conditions,
+  }
+}
+
+fn Look.passes(self, text: [Letter], at: Int) -> Bool {
+  step = if @side == :before { -1 } else { 1 }
+  var next = at + step
+  while text.get(next) is some(letter) and @skipping.has(letter) { next += step }
+  (text.get(next) is some(letter) and @wanted.has(letter)) != @is_negated
+}
+
+fn fallbacks(dialect: Dialect) -> List<Dialect> {
+  if dialect == :swiss { [:swiss, :german, :general] } else { [dialect, :general] }
+}
+
+fn model(entries: [Entry], dialect: Dialect, text: [Letter], at: Int) -> Text {
+  for fallback in fallbacks(dialect) {
+    for wants_looks in [true, false] {
+      for entry in reverse entries {
+        looks = entry.looks.filter_map(look => look)
+        is_candidate =
+          entry.from == text[at] and entry.dialect == fallback and wants_looks != looks.is_empty()
+        if is_candidate and looks.all(look => look.passes(text, at)) { return entry.output() }
+      }
+    }
+  }
+
+  spell([text[at]])
+}
+
+test "uppercase and lowercase match the model" (drawn: List<Entry>, text: List<Letter>) {
+  entries = drawn.filter(entry => entry.operation != :fold)
+  cases = CaseTable(entries.map(entry => entry.rule()))
+  for operation in [Operation.upper, Operation.lower] {
+    relevant = entries.filter(entry => entry.operation == operation)
+    for dialect in Dialect.all {
+      expected = List.filled_by(text.size, at => model(relevant, dialect, text, at)).join("")
+      expect cases.convert(operation, spell(text), Language(dialect.tag)) == expected
+    }
+  }
+}
+
+fn model_fold(entries: [Entry], dialect: Dialect, text: Str) -> Text {
+  letters = text.char_list().flat_map(char => Letter.all.filter(letter => glyph(letter) == char))
+  List.filled_by(letters.size, at => model(entries, dialect, letters, at)).join("")
+}
+
+// Each letter is tried alone, since changes to two neighbors could cancel out.
+fn is_stable(entries: [Entry], dialect: Dialect) -> Bool {
+  Letter.all.all(letter => {
+    once = model_fold(entries, dialect, spell([letter]))
+    model_fold(entries, dialect, once) == once
+  })
+}
+
+// The table grows by each rule that keeps it stable, since few large random tables are.
+test "folds match the model, and just the unstable ones are refused" (drawn: List<Entry>) {
+  alphabet = spell(Letter.all)
+  var entries = List<Entry>()
+  for next in drawn {
+    entries.push(Entry { ..next, operation: :fold, looks: [none, none] })
+    rules = entries.map(entry => entry.rule())
+    if not Dialect.all.all(dialect => is_stable(entries, dialect)) {
+      expect CaseTable(rules) fails :chain(_)
+      _ = entries.pop()
+      continue
+    }
+
+    cases = CaseTable(rules)
+    for dialect in Dialect.all {
+      expect cases.fold(alphabet, Language(dialect.tag)) == model_fold(entries, dialect, alphabet)
+    }
+  }
+}
