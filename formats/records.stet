@@ -1,0 +1,55 @@
+// The layout that the Unicode Character Database's files share: a record on each line, with
+// semicolons between its fields and a comment after #.
+
+// `file` is the file's standard name, and lines count from 1.
+pub data InvalidLine { file: Text, line: Int, problem: Problem }
+
+pub type Problem = too_few_fields | invalid_field(Text)
+
+InvalidLine is Shown {
+  fn text(self) -> Text {
+    reason = match @problem {
+      :too_few_fields => "the line has too few fields"
+      :invalid_field(field) => "can't read \"{field}\""
+    }
+
+    "{@file}:{@line}: {reason}"
+  }
+}
+
+pub type Record { file: Str, line: Int, fields: List<Str> }
+
+// Leaves out blank lines and comments.
+pub fn parse(file: Str, contents: Str) -> List<Record> {
+  var records = List<Record>()
+  for index, line in contents.lines() {
+    (content, _) = line.cut('#')
+    if content.is_blank() { continue }
+    records.push(Record { file, line: index + 1, fields: content.split(';').list() })
+  }
+
+  records
+}
+
+pub fn Record.error(self, take problem: Problem) -> InvalidLine {
+  InvalidLine { file: @file, line: @line, problem }
+}
+
+pub fn Record.field(self, column: Size) -> Str {
+  field = @fields.get(column) else fail @error(:too_few_fields)
+  field.trim()
+}
+
+// Reads a code point, such as `00DF`.
+pub fn Record.char(self, column: Size) -> Char { @parse_char(@field(column)) }
+
+// Reads any number of code points, such as `0053 0053`.
+pub fn Record.sequence(self, column: Size) -> Text {
+  Text.from_chars(@field(column).words().map(word => @parse_char(word)))
+}
+
+fn Record.parse_char(self, hex: Str) -> Char {
+  char_from_hex(hex) else fail @error(:invalid_field(hex))
+}
+
+fn char_from_hex(hex: Str) -> Char? { Char.of(try u32.of(try hex.parse_digits(16))) }

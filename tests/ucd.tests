@@ -1,0 +1,39 @@
+import lettercase { CaseTable, Language }
+import lettercase/ucd
+
+const case_folding = """
+  # <code>; <status>; <mapping>; # <name>
+
+  0049; C; 0069; # LATIN CAPITAL LETTER I
+  0049; T; 0131; # LATIN CAPITAL LETTER I
+  00DF; F; 0073 0073; # LATIN SMALL LETTER SHARP S
+  0130; F; 0069 0307; # LATIN CAPITAL LETTER I WITH DOT ABOVE
+  0130; T; 0069; # LATIN CAPITAL LETTER I WITH DOT ABOVE
+  1E9E; F; 0073 0073; # LATIN CAPITAL LETTER SHARP S
+  1E9E; S; 00DF; # LATIN CAPITAL LETTER SHARP S
+  """
+
+test "folding is full, and Turkic lines are just for Turkish and Azerbaijani" {
+  cases = CaseTable(ucd.fold_rules(case_folding))
+  expect cases.fold("ẞßIİ") == "ssssii\u{307}"
+  expect cases.fold("ẞßIİ", Language(each("tr", "az"))) == "ssssıi"
+}
+
+test "a byte order mark and Windows line endings make no difference" {
+  expect ucd.fold_rules("\u{feff}{case_folding.replace("\n", "\r\n")}")
+    == ucd.fold_rules(case_folding)
+}
+
+fn fold_error(line: Str) -> Text? {
+  _ = ucd.fold_rules("# A comment\n{line}") catch error { return "{error}" }
+  none
+}
+
+expect fold_error("0041; C") == "CaseFolding.txt:2: the line has too few fields"
+expect fold_error("0041; C;") == "CaseFolding.txt:2: the line has too few fields"
+expect fold_error("0041; X; 0061;") == `CaseFolding.txt:2: can't read "X"`
+
+test "a code that isn't a character is refused" {
+  code = each("D800", "110000", "100000041", "FFFFFFFFFFFFFFFFFF", "-41", "U+41")
+  expect fold_error("0041; C; {code};") == "CaseFolding.txt:2: can't read \"{code}\""
+}
