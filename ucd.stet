@@ -2,13 +2,50 @@
 
 pub module
 
-import ./formats/records
-import ./lettercase { Language, Rule }
+import ./formats/records { Record }
+import ./formats/special_casing { Properties }
+import ./lettercase { CharSet, Language, Rule }
 
 pub type InvalidLine = records.InvalidLine
 pub type Problem = records.Problem
 
+// The contents of five files from one version of the database. Excerpts will do.
+pub data Files {
+  unicode_data: Str,             // UnicodeData.txt
+  special_casing: Str,           // SpecialCasing.txt
+  case_folding: Str,             // CaseFolding.txt
+  derived_core_properties: Str,  // DerivedCoreProperties.txt
+  prop_list: Str,                // PropList.txt
+}
+
+// Columns of UnicodeData.txt.
+const combining_class_column = 3
+const upper_column = 12
+const lower_column = 13
+
+// Canonical combining classes.
+const base_class: u8 = 0
+const above_class: u8 = 230
+
 const turkic_languages: List<Language> = [Language("tr"), Language("az")]
+
+// Reads the rules for uppercase, lowercase and folding. Titlecase mappings are ignored.
+pub fn rules(files: Files) -> List<Rule> fails InvalidLine {
+  characters = records.parse("UnicodeData.txt", files.unicode_data)
+  derived = records.parse("DerivedCoreProperties.txt", files.derived_core_properties)
+  properties = Properties {
+    cased: with_property(derived, "Cased"),
+    case_ignorable: with_property(derived, "Case_Ignorable"),
+    soft_dotted: with_property(records.parse("PropList.txt", files.prop_list), "Soft_Dotted"),
+    marks_above: with_class(characters, class => class == above_class),
+    other_marks: with_class(characters, class => class != base_class and class != above_class),
+  }
+
+  // A special mapping overrides a simple one by coming later.
+  simple = simple_rules(characters)
+  special = special_casing.rules(files.special_casing, properties)
+  simple + special + fold_rules(files.case_folding)
+}
 
 // Reads the contents of CaseFolding.txt as full folding, in which ß becomes ss.
 pub fn fold_rules(case_folding: Str) -> List<Rule> fails InvalidLine {
@@ -27,4 +64,33 @@ pub fn fold_rules(case_folding: Str) -> List<Rule> fails InvalidLine {
   }
 
   found
+}
+
+// In UnicodeData.txt, an empty mapping means that the character has none.
+fn simple_rules(characters: [Record]) -> List<Rule> {
+  var found = List<Rule>()
+  for record in characters {
+    upper = record.sequence(upper_column)
+    lower = record.sequence(lower_column)
+    if not upper.is_empty() { found.push(Rule.upper(record.char(0), upper)) }
+    if not lower.is_empty() { found.push(Rule.lower(record.char(0), lower)) }
+  }
+
+  found
+}
+
+fn with_property(lines: [Record], name: Str) -> CharSet {
+  wanted = lines.filter(record => record.field(1) == name)
+  CharSet.of_ranges(wanted.map(record => record.range(0)))
+}
+
+fn with_class(characters: [Record], is_wanted: fn(u8) -> Bool) -> CharSet {
+  wanted = characters.filter(record => is_wanted(combining_class(record)))
+  CharSet.of_ranges(wanted.map(record => record.range(0)))
+}
+
+fn combining_class(record: Record) -> u8 {
+  field = record.field(combining_class_column)
+  if field.parse_digits(10) is some(number) and u8.of(number) is some(class) { return class }
+  fail record.error(:invalid_field(field))
 }

@@ -25,12 +25,12 @@ pub fn Language.new(tag: Str) -> Language fails InvalidLanguage {
   if tag.is_empty() { return Language.general() }
 
   (name, _) = tag.cut_in(locale_suffix_starts)
-  subtags = name.split_in(separators)
+  subtags = name.split_in(subtag_separators)
   if not subtags.all(is_subtag) { fail InvalidLanguage { tag } }
   Language { subtags: subtags.map(subtag => subtag.lower_ascii()) }
 }
 
-const separators = ascii_set("-_")
+pub const subtag_separators = ascii_set("-_")
 const locale_suffix_starts = ascii_set(".@")
 
 fn is_subtag(text: Str) -> Bool {

@@ -1,16 +1,26 @@
 // The layout that the Unicode Character Database's files share: a record on each line, with
 // semicolons between its fields and a comment after #.
 
+import /core/char_set { CharRange }
+
 // `file` is the file's standard name, and lines count from 1.
 pub data InvalidLine { file: Text, line: Int, problem: Problem }
 
-pub type Problem = too_few_fields | invalid_field(Text)
+pub type Problem =
+  | too_few_fields
+  | invalid_field(Text)
+  | unknown_condition(Text)
+  | second_language(Text)
+  | missing_property(Text)
 
 InvalidLine is Shown {
   fn text(self) -> Text {
     reason = match @problem {
       :too_few_fields => "the line has too few fields"
       :invalid_field(field) => "can't read \"{field}\""
+      :unknown_condition(word) => "\"{word}\" isn't a language or a known condition"
+      :second_language(tag) => "\"{tag}\" is a second language, and needs a line of its own"
+      :missing_property(name) => "the condition needs {name}, which the files give to no character"
     }
 
     "{@file}:{@line}: {reason}"
@@ -35,6 +45,8 @@ pub fn Record.error(self, take problem: Problem) -> InvalidLine {
   InvalidLine { file: @file, line: @line, problem }
 }
 
+pub fn Record.has_field(self, column: Size) -> Bool { column < @fields.size }
+
 pub fn Record.field(self, column: Size) -> Str {
   field = @fields.get(column) else fail @error(:too_few_fields)
   field.trim()
@@ -46,6 +58,15 @@ pub fn Record.char(self, column: Size) -> Char { @parse_char(@field(column)) }
 // Reads any number of code points, such as `0053 0053`.
 pub fn Record.sequence(self, column: Size) -> Text {
   Text.from_chars(@field(column).words().map(word => @parse_char(word)))
+}
+
+// Reads a code point or a range of them, such as `0041..005A`.
+pub fn Record.range(self, column: Size) -> CharRange {
+  field = @field(column)
+  (first, last) = field.cut_text("..")
+  range = CharRange { first: @parse_char(first), last: @parse_char(last else first) }
+  if range.last < range.first { fail @error(:invalid_field(field)) }
+  range
 }
 
 fn Record.parse_char(self, hex: Str) -> Char {

@@ -1,0 +1,100 @@
+// Reads SpecialCasing.txt, whose lines are `code; lower; title; upper; conditions;`.
+
+import /core/char_set { CharSet }
+import /core/condition { Condition }
+import /core/language { Language, subtag_separators }
+import /core/rule { Rule }
+import ./records { Record }
+
+// The sets that the file's contexts are defined by.
+pub data Properties {
+  cased: CharSet,
+  case_ignorable: CharSet,
+  soft_dotted: CharSet,
+  marks_above: CharSet,
+  other_marks: CharSet,
+}
+
+// The contexts that section 3.13 of the Unicode Standard defines.
+type NamedContext = final_sigma | after_soft_dotted | more_above | before_dot | after_i
+
+type ContextTest { context: NamedContext, is_negated: Bool }
+
+pub fn rules(contents: Str, properties: Properties) -> List<Rule> {
+  records.parse("SpecialCasing.txt", contents).flat_map(record => line_rules(record, properties))
+}
+
+fn line_rules(record: Record, properties: Properties) -> List<Rule> {
+  from = record.char(0)
+  (language, tests) = parse_conditions(record)
+  var found: List<Rule> = [
+    Rule.lower(from, record.sequence(1)).only_in(language),
+    Rule.upper(from, record.sequence(3)).only_in(language),
+  ]
+  for ContextTest { context, is_negated } in tests {
+    if properties.missing_for(context) is some(name) { fail record.error(:missing_property(name)) }
+    conditions = properties.conditions(context)
+    found = if is_negated {
+      // A context is absent if any one of its conditions fails, so each gets a rule of its own.
+      found.flat_map(rule => conditions.map(condition => rule.when([condition.negated()])))
+    } else {
+      found.map(rule => rule.when(conditions))
+    }
+  }
+
+  found
+}
+
+fn parse_conditions(record: Record) -> (Language, List<ContextTest>) {
+  var language = Language.general(), tests = List<ContextTest>()
+  if not record.has_field(4) { return (language, tests) }
+
+  for word in record.field(4).words() {
+    if parse_context(word) is some(context_test) {
+      // Each repeat of Not_Final_Sigma would double the line's rules.
+      tests.push_unique(context_test)
+      continue
+    }
+
+    named = parse_language(word) else fail record.error(:unknown_condition(word))
+    if not language.is_general() { fail record.error(:second_language(word)) }
+    language = named
+  }
+
+  (language, tests)
+}
+
+fn parse_context(word: Str) -> ContextTest? {
+  name = word.lower_ascii()
+  context = try NamedContext.from_name(name.trim_prefix("not_"))
+  ContextTest { context, is_negated: name.starts_with("not_") }
+}
+
+// A language's code has two or three letters. Without that test, a misspelled context would be
+// taken for a language, and its rule would silently never apply.
+fn parse_language(word: Str) -> Language? {
+  (code, _) = word.cut_in(subtag_separators)
+  if code.size is not 2..=3 or code.equals_no_case_ascii("not") { return none }
+  Language(word) catch _ { return none }
+}
+
+fn Properties.conditions(self, context: NamedContext) -> List<Condition> {
+  match context {
+    :final_sigma => Condition.ends_word(@cased, @case_ignorable)
+    :after_soft_dotted => [Condition.preceded_by(@soft_dotted, skipping: @other_marks)]
+    :more_above => [Condition.followed_by(@marks_above, skipping: @other_marks)]
+    :before_dot => [Condition.followed_by(CharSet.of("\u{307}"), skipping: @other_marks)]
+    :after_i => [Condition.preceded_by(CharSet.of("I"), skipping: @other_marks)]
+  }
+}
+
+// An empty property usually means that the wrong file was passed, and would give wrong answers.
+fn Properties.missing_for(self, context: NamedContext) -> Str? {
+  match context {
+    :final_sigma if @cased.is_empty() => "Cased"
+    :final_sigma if @case_ignorable.is_empty() => "Case_Ignorable"
+    :after_soft_dotted if @soft_dotted.is_empty() => "Soft_Dotted"
+    :more_above if @marks_above.is_empty() => "combining class 230"
+    else => none
+  }
+}

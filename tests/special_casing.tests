@@ -1,0 +1,112 @@
+import lettercase { CaseTable, Language }
+import lettercase/ucd
+
+const unicode_data = """
+  0049;LATIN CAPITAL LETTER I;Lu;0;L;;;;;N;;;;0069;
+  0069;LATIN SMALL LETTER I;Ll;0;L;;;;;N;;;0049;;0049
+  0130;LATIN CAPITAL LETTER I WITH DOT ABOVE;Lu;0;L;0049 0307;;;;N;;;;0069;
+  0131;LATIN SMALL LETTER DOTLESS I;Ll;0;L;;;;;N;;;0049;;0049
+  0301;COMBINING ACUTE ACCENT;Mn;230;NSM;;;;;N;;;;;
+  0307;COMBINING DOT ABOVE;Mn;230;NSM;;;;;N;;;;;
+  0323;COMBINING DOT BELOW;Mn;220;NSM;;;;;N;;;;;
+  0391;GREEK CAPITAL LETTER ALPHA;Lu;0;L;;;;;N;;;;03B1;
+  03A3;GREEK CAPITAL LETTER SIGMA;Lu;0;L;;;;;N;;;;03C3;
+  D800;<Non Private Use High Surrogate, First>;Cs;0;L;;;;;N;;;;;
+  """
+
+const derived_core_properties = """
+  0345          ; Cased
+  0391..03A1    ; Cased
+  03A3..03F5    ; Cased
+  0027          ; Case_Ignorable # APOSTROPHE
+  0300..036F    ; Case_Ignorable
+  094D          ; InCB; Linker
+  """
+
+const standard_lines = """
+  00DF; 00DF; 0053 0073; 0053 0053; # LATIN SMALL LETTER SHARP S
+  0130; 0069 0307; 0130; 0130;
+  03A3; 03C2; 03A3; 03A3; Final_Sigma;
+  0307; 0307; ; ; lt After_Soft_Dotted;
+  0049; 0069 0307; 0049; 0049; lt More_Above;
+  0130; 0069; 0130; 0130; tr;
+  0307; ; 0307; 0307; tr After_I;
+  0049; 0131; 0049; 0049; tr Not_Before_Dot;
+  0069; 0069; 0130; 0130; tr;
+  """
+
+fn files(special_casing: Str = standard_lines) -> ucd.Files {
+  prop_list: Str = "0069..006A ; Soft_Dotted"
+  ucd.Files { unicode_data, special_casing, case_folding: "", derived_core_properties, prop_list }
+}
+
+const standard = CaseTable(ucd.rules(files()))
+
+expect standard.upper("ßiı") == "SSII"
+expect standard.lower("Iİ") == "ii\u{307}"
+
+test "a final sigma ignores accents and apostrophes" {
+  expect standard.lower("ΣΑΣ Σ Α'Σ ΑΣ'Α") == "σας σ α'ς ασ'α"
+  expect standard.lower("Α\u{301}Σ\u{301} ΑΣ\u{301}Α") == "α\u{301}ς\u{301} ασ\u{301}α"
+}
+
+test "an iota subscript is skipped, though it's cased too" {
+  expect standard.lower("\u{345}Σ ΑΣ\u{345}") == "\u{345}σ ας\u{345}"
+}
+
+test "Turkish has a dotted and a dotless i" {
+  turkish = Language("tr")
+  expect standard.upper("iı", turkish) == "İI"
+  expect standard.lower("İI", turkish) == "iı"
+  expect standard.lower("I\u{307}", turkish) == "i"
+  expect standard.lower("I\u{323}\u{307}", turkish) == "i\u{323}"
+  expect standard.lower("I\u{301}\u{307}", turkish) == "ı\u{301}\u{307}"
+}
+
+test "Lithuanian keeps an i's dot under an accent" {
+  lithuanian = Language("lt")
+  expect standard.lower("I\u{323}\u{301} I\u{323}", lithuanian) == "i\u{307}\u{323}\u{301} i\u{323}"
+  expect standard.upper("i\u{323}\u{307}\u{301}", lithuanian) == "I\u{323}\u{301}"
+  expect standard.upper("i\u{301}\u{307}", lithuanian) == "I\u{301}\u{307}"
+}
+
+test "a context can be negated, repeated and written in any case" {
+  cases = CaseTable(ucd.rules(files("03A3; 002A; ; ;{" not_FINAL_sigma".repeat(50)}")))
+  expect cases.lower("Σ ΑΣΑ ΑΣ") == "* α*α ασ"
+}
+
+fn error_in(given: ucd.Files) -> Text? {
+  _ = ucd.rules(given) catch error { return "{error}" }
+  none
+}
+
+test "an unknown context isn't taken for a language" {
+  word = each("Final_Sigm", "After_J", "Not_Final", "Not_tr", "t!")
+  expect error_in(files("0049; 0131; ; ; {word};"))
+    == "SpecialCasing.txt:1: \"{word}\" isn't a language or a known condition"
+}
+
+test "a line has at most one language" {
+  expect error_in(files("0049; 0131; ; ; tr az;"))
+    == `SpecialCasing.txt:1: "az" is a second language, and needs a line of its own`
+}
+
+test "a context is refused if the files lack its property" {
+  expect error_in(ucd.Files { ..files(), prop_list: derived_core_properties })
+    == "SpecialCasing.txt:4: the condition needs Soft_Dotted, which the files give to no character"
+  incomplete = each(
+    ucd.Files { ..files(), derived_core_properties: "0041; Cased" },
+    ucd.Files { ..files(), derived_core_properties: "0027; Case_Ignorable" },
+    ucd.Files { ..files(), unicode_data: "" },
+  )
+  expect ucd.rules(incomplete) fails ucd.InvalidLine { problem: :missing_property(_), .. }
+}
+
+test "a damaged line is reported with its file" {
+  expect error_in(ucd.Files { ..files(), unicode_data: "0041;A;Lu;0;L" })
+    == "UnicodeData.txt:1: the line has too few fields"
+  expect error_in(ucd.Files { ..files(), unicode_data: "0041;A;Lu;256;L;;;;;N;;;;;" })
+    == `UnicodeData.txt:1: can't read "256"`
+  expect error_in(ucd.Files { ..files(), prop_list: "006A..0069; Soft_Dotted" })
+    == `PropList.txt:1: can't read "006A..0069"`
+}
