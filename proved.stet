@@ -6,7 +6,7 @@ import ./core/case_table { CaseTable }
 import ./core/folding
 import ./core/language { Language }
 import ./core/rule {
-  Operation, Request, Rule, applies, converted, is_winner, rank, replacement, winner_is_used,
+  Operation, Request, Rule, applies, beats, converted, is_winner, replacement, winner_is_used,
 }
 
 pub proof fn folding_twice_changes_nothing(

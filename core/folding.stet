@@ -3,7 +3,7 @@
 part proofs/folding
 
 import ./language { Language }
-import ./rule { Request, Rule, converted, expected, is_winner, rank, replacement }
+import ./rule { Request, Rule, beats, converted, expected, is_winner, replacement }
 import ./rule_index { RuleIndex }
 
 pub type UnstableFold = has_conditions(Char) | chain(FoldChain)
@@ -118,10 +118,10 @@ spec fn folded_code(rules: [Rule], language: Language, code: Int) -> [u8] {
   }
 }
 
-// Of the rules that fold a code point in this language, this one has the highest rank.
+// Of the rules that fold a code point in this language, none beats this one.
 spec fn folds_by(rules: [Rule], id: Int, language: Language, code: Int) -> Bool {
   0 <= id < rules.size and can_fold(rules[id], language, code) and every other in 0..rules.size {
-    if can_fold(rules[other], language, code) { rank(rules, other) <= rank(rules, id) }
+    if can_fold(rules[other], language, code) { not beats(rules, other, id) }
   }
 }
 

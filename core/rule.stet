@@ -27,14 +27,6 @@ pub fn Rule.when(take self, conditions: [Condition]) -> Rule {
   self
 }
 
-// Of the rules that apply to a character, the one with the highest rank is used. The language
-// counts first, then having conditions, and then being later in the list.
-pub fn rank(rules: [Rule], id: Size) -> (Int, Bool, Int) {
-  require id < rules.size
-
-  (rules[id].language.specificity(), not rules[id].conditions.is_empty(), id)
-}
-
 // A text, and what's to be done with it.
 pub spec data Request { operation: Operation, language: Language, chars: List<Char> }
 
@@ -45,9 +37,25 @@ pub spec fn applies(rule: Rule, request: Request, at: Int) -> Bool {
     and rule.conditions.all(condition => condition.holds(request.chars, at))
 }
 
+// A narrower language beats a wider one. Within a language, a rule with conditions beats one
+// without, and otherwise the later rule wins.
+pub spec fn beats(rules: [Rule], id: Int, rival_id: Int) -> Bool {
+  require 0 <= id < rules.size, 0 <= rival_id < rules.size
+
+  rule = rules[id]
+  rival = rules[rival_id]
+  if rule.language.specificity() != rival.language.specificity() {
+    rule.language.specificity() > rival.language.specificity()
+  } else if rule.conditions.is_empty() != rival.conditions.is_empty() {
+    rival.conditions.is_empty()
+  } else {
+    id > rival_id
+  }
+}
+
 pub spec fn is_winner(rules: [Rule], id: Int, request: Request, at: Int) -> Bool {
   0 <= id < rules.size and applies(rules[id], request, at) and every other in 0..rules.size {
-    if applies(rules[other], request, at) { rank(rules, other) <= rank(rules, id) }
+    if applies(rules[other], request, at) { not beats(rules, other, id) }
   }
 }
 
@@ -72,7 +80,7 @@ pub spec fn expected(rules: [Rule], operation: Operation, text: Str, language: L
   converted(rules, Request { operation, language, chars }, chars.size)
 }
 
-// No two rules have the same rank, so a winner is the only one.
+// Of any two rules one beats the other, so there's at most one winner.
 pub proof fn winner_is_used(rules: [Rule], id: Int, request: Request, at: Int) {
   require is_winner(rules, id, request, at)
   claim replacement(rules, request, at) == rules[id].to.bytes

@@ -3,7 +3,7 @@
 import ./context { Context }
 import ./language { Language }
 import ./rule {
-  Operation, Request, Rule, applies, converted, expected, is_winner, rank, winner_is_used,
+  Operation, Request, Rule, applies, beats, converted, expected, is_winner, winner_is_used,
 }
 
 // A rule's id is its position in `rules`.
@@ -92,7 +92,7 @@ fn RuleIndex.winner(
 
     invariant every other in ids[..done] {
       if applies(@rules[other], request, at) {
-        best is some(leader) and rank(@rules, other) <= rank(@rules, leader)
+        best is some(leader) and not beats(@rules, other, leader)
       }
     }
 
@@ -103,4 +103,12 @@ fn RuleIndex.winner(
   }
 
   best
+}
+
+// Of the rules that apply to a character, the one with the highest rank is used. The language
+// counts first, then having conditions, and then being later in the list.
+fn rank(rules: [Rule], id: Size) -> (Int, Bool, Int) {
+  require id < rules.size
+
+  (rules[id].language.specificity(), not rules[id].conditions.is_empty(), id)
 }

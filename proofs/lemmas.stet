@@ -5,17 +5,13 @@ spec fn best_rule(rules: [Rule], start: Int, request: Request, at: Int, count: I
   require 0 <= start < rules.size, applies(rules[start], request, at), 0 <= count <= rules.size
   claim 0 <= result < rules.size and applies(rules[result], request, at)
   claim every id in 0..count {
-    if applies(rules[id], request, at) { rank(rules, id) <= rank(rules, result) }
+    if applies(rules[id], request, at) { not beats(rules, id, result) }
   }
 
   if count == 0 { return start }
   best = best_rule(rules, start, request, at, count - 1)
   last = count - 1
-  if applies(rules[last], request, at) and rank(rules, best) < rank(rules, last) {
-    last
-  } else {
-    best
-  }
+  if applies(rules[last], request, at) and beats(rules, last, best) { last } else { best }
 }
 
 spec fn is_kept(rules: [Rule], request: Request, at: Int) -> Bool {
