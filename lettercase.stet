@@ -2,6 +2,8 @@
 
 pub module
 
+must not panic
+
 import ./core/case_table
 import ./core/char_set
 import ./core/condition

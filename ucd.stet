@@ -2,6 +2,8 @@
 
 pub module
 
+must not panic
+
 import ./formats/records { Record }
 import ./formats/special_casing { Properties }
 import ./lettercase { CharSet, Language, Rule }

@@ -56,6 +56,7 @@ pub fn CaseTable.convert(
   language: Language = Language.general(),
 ) -> Text {
   claim result.bytes == expected(@rules(), operation, text, language)
+  claim terminates
 
   @index.convert(operation, text, language)
 }

@@ -49,3 +49,12 @@ pub fn Language.covers(self, other: Language) -> Bool {
 
   @subtags == other.subtags.first_items(@subtags.size)
 }
+
+pub proof fn wider_language_is_less_specific(wider: Language, narrower: Language) {
+  require wider.covers(narrower), wider != narrower
+  claim wider.specificity() < narrower.specificity()
+}
+
+pub proof fn general_covers_every_language(language: Language) {
+  claim Language.general().covers(language)
+}
