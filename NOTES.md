@@ -12,3 +12,12 @@
 4. Characters with no mapping pass through untouched.
 5. Every character is converted once, in order, by a rule whose conditions hold in the text that was passed in.
 6. No text makes a conversion crash or stall.
+
+## Other rules
+- A sigma that stands alone isn't final, as in Unicode.
+- A character that a condition both wants and skips is skipped, such as the Greek iota subscript.
+- At the edge of the text there's no neighbor, so only a negated condition holds there.
+- Folding uses only fold rules, and doesn't fall back on lowercase ones.
+- Language tags ignore case, treat `_` as `-`, and drop a POSIX suffix such as `.UTF-8`. An empty tag is the general language. Aliases aren't resolved, so `tur` isn't `tr`.
+- Unicode's files give full folding. Their Turkic folds apply to `tr` and `az`, and their titlecase mappings are ignored.
+- A line of SpecialCasing.txt is refused if it has an unknown context, two languages, or a context whose property no character has.
