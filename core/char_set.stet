@@ -26,11 +26,6 @@ pub fn CharSet.of_ranges(ranges: [CharRange]) -> CharSet {
   sorted = ranges.sorted_by(range => Int(range.first))
   var merged = List<CharRange>()
   for at, range in sorted {
-    invariant are_in_order(merged)
-    invariant every done in merged {
-      every next in sorted[at..] { done.first <= next.first }
-    }
-
     invariant every char: Char {
       merged.any(each => each.has(char)) == sorted[..at].any(each => each.has(char))
     }

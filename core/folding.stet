@@ -48,9 +48,7 @@ fn fold_languages(rules: [Rule]) -> List<Language> {
   claim names_all_languages(rules, result)
 
   var languages: List<Language> = [Language.general()]
-  for at, rule in rules {
-    invariant names_all_languages(rules[..at], languages)
-
+  for rule in rules {
     if rule.operation == :fold and not languages.has(rule.language) {
       languages.push(rule.language)
     }

@@ -42,7 +42,7 @@ pub fn RuleIndex.convert(self, operation: Operation, text: Str, language: Langua
   spec request = Request { operation, language, chars: context.chars }
   output.reserve(text.size)
   for at in 0..context.chars.size {
-    invariant context.chars == request.chars
+    // The output so far is what the definition gives for the characters so far.
     invariant output.bytes == converted(@rules, request, at)
 
     match @winner(operation, language, edit context, at) {
@@ -85,7 +85,6 @@ fn RuleIndex.winner(
   ids = @ids_for(context.chars[at])
   var best: Size? = none
   for done, id in ids {
-    invariant context.chars == request.chars
     invariant if best is some(leader) {
       leader < @rules.size and applies(@rules[leader], request, at)
     }

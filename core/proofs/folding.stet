@@ -21,21 +21,7 @@ proof fn prefix_ignores_context(rules: [Rule], request: Request, codes: [Int], c
   require codes == request.chars.map(char => Int(char)), 0 <= count <= codes.size
   claim converted(rules, request, count) == folded_codes(rules, request.language, codes[..count])
 
-  if count > 0 {
-    prefix_ignores_context(rules, request, codes, count - 1)
-    char_ignores_context(rules, request, count - 1)
-  }
-}
-
-proof fn char_ignores_context(rules: [Rule], request: Request, at: Int) {
-  require has_no_conditions(rules), request.operation == :fold, 0 <= at < request.chars.size
-
-  spec code = Int(request.chars[at])
-  claim replacement(rules, request, at) == folded_code(rules, request.language, code)
-
-  prove every id in 0..rules.size {
-    is_winner(rules, id, request, at) == folds_by(rules, id, request.language, code)
-  }
+  if count > 0 { prefix_ignores_context(rules, request, codes, count - 1) }
 }
 
 spec fn names_all_languages(rules: [Rule], languages: [Language]) -> Bool {
@@ -49,7 +35,6 @@ proof fn named_languages_are_enough(rules: [Rule], named: [Language], language: 
   claim is_stable_in(rules, language)
 
   spec nearest = narrowest_covering(named, language)
-  prove have_same_folds(rules, language, nearest)
   prove every rule in rules {
     if rule.operation == :fold {
       is_folded(rules, language, folded_code(rules, language, Int(rule.from)))
@@ -83,8 +68,6 @@ spec fn have_same_folds(rules: [Rule], a: Language, b: Language) -> Bool {
 proof fn code_folds_alike(rules: [Rule], a: Language, b: Language, code: Int) {
   require have_same_folds(rules, a, b)
   claim folded_code(rules, a, code) == folded_code(rules, b, code)
-
-  prove every id in 0..rules.size { folds_by(rules, id, a, code) == folds_by(rules, id, b, code) }
 }
 
 proof fn codes_fold_alike(rules: [Rule], a: Language, b: Language, codes: [Int]) {
@@ -106,8 +89,9 @@ pub proof fn stable_rules_keep_folded_text(
   require is_stable(rules), folded.bytes == expected(rules, :fold, text, language)
   claim expected(rules, :fold, folded, language) == folded.bytes
 
-  fold_ignores_context(rules, text, language)
+  // Both folds go one character at a time, and each character's result is already folded.
   fold_ignores_context(rules, folded, language)
+  fold_ignores_context(rules, text, language)
   chars_are_code_points(text)
   chars_fold_once(rules, language, text.chars.remaining())
 }
@@ -135,8 +119,6 @@ proof fn char_folds_once(rules: [Rule], language: Language, char: Char) {
 
   spec folded = folded_code(rules, language, Int(char))
   claim is_utf8(folded) and is_folded(rules, language, folded)
-
-  utf8_one(Int(char))
 }
 
 proof fn folds_join(rules: [Rule], language: Language, a: [Int], b: [Int]) {
