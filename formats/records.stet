@@ -1,7 +1,7 @@
 // The layout that the Unicode Character Database's files share: a record on each line, with
 // semicolons between its fields and a comment after #.
 
-import /core/char_set { CharRange }
+import ../core/char_set { CharRange }
 
 // `file` is the file's standard name, and lines count from 1.
 pub data InvalidLine { file: Text, line: Int, problem: Problem }

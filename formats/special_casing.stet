@@ -1,9 +1,9 @@
 // Reads SpecialCasing.txt, whose lines are `code; lower; title; upper; conditions;`.
 
-import /core/char_set { CharSet }
-import /core/condition { Condition }
-import /core/language { Language, subtag_separators }
-import /core/rule { Rule }
+import ../core/char_set { CharSet }
+import ../core/condition { Condition }
+import ../core/language { Language, subtag_separators }
+import ../core/rule { Rule }
 import ./records { Record }
 
 // The sets that the file's contexts are defined by.
