@@ -29,7 +29,7 @@ fn main() {
 A table also has `equals_ignoring_case(a, b, language)` and `convert(operation, text, language)`. Build it once and keep it. It can be a `const`.
 
 ## Unicode's own tables
-The package holds no character data. To get the standard rules, including those for Turkish, Azerbaijani and Lithuanian, give it five files of the Unicode Character Database:
+The package holds no character data. To get the standard rules, including those for Turkish, Azerbaijani and Lithuanian, give it five files of the Unicode Character Database. This program keeps them in ucd/, so its limits in package.stet need the line `may read ucd/`.
 
 ```stet
 import io
@@ -38,11 +38,11 @@ import text/lettercase/ucd
 
 fn main() {
   cases = CaseTable(ucd.rules(ucd.Files {
-    unicode_data: io.read_text("UnicodeData.txt"),
-    special_casing: io.read_text("SpecialCasing.txt"),
-    case_folding: io.read_text("CaseFolding.txt"),
-    derived_core_properties: io.read_text("DerivedCoreProperties.txt"),
-    prop_list: io.read_text("PropList.txt"),
+    unicode_data: io.read_text("ucd/UnicodeData.txt"),
+    special_casing: io.read_text("ucd/SpecialCasing.txt"),
+    case_folding: io.read_text("ucd/CaseFolding.txt"),
+    derived_core_properties: io.read_text("ucd/DerivedCoreProperties.txt"),
+    prop_list: io.read_text("ucd/PropList.txt"),
   }))
 
   Console.print(cases.lower("DİYARBAKIR", Language("tr")))  // diyarbakır
