@@ -11,15 +11,19 @@ import ./core/folding
 import ./core/language
 import ./core/rule
 
-pub type FoldChain = folding.FoldChain
-
+// A table, and the rules that it's built from.
 pub type CaseTable = case_table.CaseTable
 pub type Rule = rule.Rule
 pub type Operation = rule.Operation
-pub type UnstableFold = folding.UnstableFold
-pub type CharRange = char_set.CharRange
-pub type CharSet = char_set.CharSet
+pub type Language = language.Language
+
+// Conditions on a character's neighbors.
 pub type Condition = condition.Condition
 pub type Side = condition.Side
-pub type Language = language.Language
+pub type CharSet = char_set.CharSet
+pub type CharRange = char_set.CharRange
+
+// Failures.
 pub type InvalidLanguage = language.InvalidLanguage
+pub type UnstableFold = folding.UnstableFold
+pub type FoldChain = folding.FoldChain
