@@ -21,6 +21,29 @@ pub proof fn folding_twice_changes_nothing(
   folding.stable_rules_keep_folded_text(cases.rules(), language, text, folded)
 }
 
+pub proof fn order_never_changes_a_comparison(
+  cases: CaseTable,
+  a: Str,
+  b: Str,
+  language: Language,
+) {
+  claim cases.equals_ignoring_case(a, b, language) == cases.equals_ignoring_case(b, a, language)
+}
+
+// So a name is always found, whether it was stored as it was written or folded.
+pub proof fn text_equals_itself_and_its_fold(
+  cases: CaseTable,
+  text: Str,
+  folded: Str,
+  language: Language,
+) {
+  require folded == cases.fold(text, language)
+  claim cases.equals_ignoring_case(text, text, language)
+  claim cases.equals_ignoring_case(text, folded, language)
+
+  folding.stable_rules_keep_folded_text(cases.rules(), language, text, folded)
+}
+
 pub proof fn unmapped_text_is_untouched(
   cases: CaseTable,
   operation: Operation,

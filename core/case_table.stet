@@ -45,6 +45,8 @@ pub fn CaseTable.equals_ignoring_case(
   b: Str,
   language: Language = Language.general(),
 ) -> Bool {
+  claim result == (expected(@rules(), :fold, a, language) == expected(@rules(), :fold, b, language))
+
   @fold(a, language) == @fold(b, language)
 }
 

@@ -22,6 +22,18 @@ expect sample().fold("Iİ", turkish) == "ıi"
 expect sample().equals_ignoring_case("iß", "ISS")
 expect not sample().equals_ignoring_case("iß", "ISS", turkish)
 
+test "both sides of a comparison are folded in its language" {
+  (a, b) = each(("I", "ı"), ("ı", "I"), ("İ", "i"), ("i", "İ"))
+  expect sample().equals_ignoring_case(a, b, turkish)
+  expect not sample().equals_ignoring_case(a, b)
+}
+
+test "folding doesn't fall back on lowercase rules" {
+  cases = CaseTable([Rule.lower('A', "a"), Rule.upper('a', "A")])
+  expect cases.fold("Aa") == "Aa"
+  expect not cases.equals_ignoring_case("A", "a")
+}
+
 test "a fold whose result would fold again is refused" {
   expect refusal([Rule.fold('ẞ', "ß"), Rule.fold('ß', "ss")])
     == `'ẞ' (U+1E9E) folds to "ß" and then to "ss"`
