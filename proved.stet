@@ -3,6 +3,7 @@
 part proofs/lemmas
 
 import ./core/case_table { CaseTable }
+import ./core/condition { Condition }
 import ./core/folding
 import ./core/language { Language }
 import ./core/rule {
@@ -77,4 +78,14 @@ pub proof fn own_rule_beats_general(rules: [Rule], own: Int, request: Request, a
   }
 
   winner_is_used(rules, best_rule(rules, own, request, at, rules.size), request, at)
+}
+
+// Adding conditions never makes a rule change a character that it used to leave alone.
+pub proof fn conditions_only_narrow_a_rule(
+  rule: Rule,
+  added: [Condition],
+  request: Request,
+  at: Int,
+) {
+  claim if applies(rule.when(added), request, at) { applies(rule, request, at) }
 }

@@ -54,6 +54,8 @@ fn add_range(edit merged: List<CharRange>, range: CharRange) {
 
 // Returns the set of the characters in a text.
 pub fn CharSet.of(text: Str) -> CharSet {
+  claim every char: Char { result.includes(char) == text.chars.remaining().has(char) }
+
   CharSet.of_ranges(text.char_list().map(char => CharRange { first: char, last: char }))
 }
 
@@ -72,7 +74,12 @@ pub fn CharSet.union(self, other: CharSet) -> CharSet {
   CharSet.of_ranges(@ranges + other.ranges)
 }
 
-pub fn CharSet.is_empty(self) -> Bool { @ranges.is_empty() }
+pub fn CharSet.is_empty(self) -> Bool {
+  claim result == every char: Char { not @includes(char) }
+
+  prove if @ranges.first() is some(range) { @includes(range.first) }
+  @ranges.is_empty()
+}
 
 pub fn CharSet.has(self, char: Char) -> Bool {
   claim result == @includes(char)

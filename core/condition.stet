@@ -13,6 +13,9 @@ pub fn Condition.preceded_by(
   take wanted: CharSet,
   take skipping: CharSet = CharSet.of(""),
 ) -> Condition {
+  claim result.side == :before, not result.is_negated
+  claim result.wanted == old wanted, result.skipping == old skipping
+
   Condition { side: :before, wanted, skipping }
 }
 
@@ -20,6 +23,9 @@ pub fn Condition.followed_by(
   take wanted: CharSet,
   take skipping: CharSet = CharSet.of(""),
 ) -> Condition {
+  claim result.side == :after, not result.is_negated
+  claim result.wanted == old wanted, result.skipping == old skipping
+
   Condition { side: :after, wanted, skipping }
 }
 
@@ -46,6 +52,16 @@ pub spec fn Condition.holds(self, chars: [Char], at: Int) -> Bool {
 
 pub spec fn without(chars: [Char], skipped: CharSet) -> [Char] {
   chars.filter(char => not skipped.includes(char))
+}
+
+pub proof fn negated_condition_is_opposite(condition: Condition, chars: [Char], at: Int) {
+  require 0 <= at < chars.size
+  claim condition.negated().holds(chars, at) != condition.holds(chars, at)
+}
+
+pub proof fn nothing_is_skipped_by_default(wanted: CharSet, char: Char) {
+  claim not Condition.preceded_by(wanted).skipping.includes(char)
+  claim not Condition.followed_by(wanted).skipping.includes(char)
 }
 
 // Whether a character ends a word depends only on what's left when the marks are taken out.

@@ -15,16 +15,47 @@ pub data Rule {
   conditions: List<Condition> = [],
 }
 
-pub fn Rule.upper(from: Char, take to: Text) -> Rule { Rule { operation: :upper, from, to } }
-pub fn Rule.lower(from: Char, take to: Text) -> Rule { Rule { operation: :lower, from, to } }
-pub fn Rule.fold(from: Char, take to: Text) -> Rule { Rule { operation: :fold, from, to } }
+pub fn Rule.upper(from: Char, take to: Text) -> Rule {
+  claim result.maps(:upper, from, old to), result.is_unrestricted()
 
-pub fn Rule.only_in(take self, take language: Language) -> Rule { Rule { ..self, language } }
+  Rule { operation: :upper, from, to }
+}
+
+pub fn Rule.lower(from: Char, take to: Text) -> Rule {
+  claim result.maps(:lower, from, old to), result.is_unrestricted()
+
+  Rule { operation: :lower, from, to }
+}
+
+pub fn Rule.fold(from: Char, take to: Text) -> Rule {
+  claim result.maps(:fold, from, old to), result.is_unrestricted()
+
+  Rule { operation: :fold, from, to }
+}
+
+// Replaces the rule's language.
+pub fn Rule.only_in(take self, take language: Language) -> Rule {
+  claim result.maps(old @operation, old @from, old @to)
+  claim result.language == old language, result.conditions == old @conditions
+
+  Rule { ..self, language }
+}
 
 // Adds to the rule's conditions.
 pub fn Rule.when(take self, conditions: [Condition]) -> Rule {
+  claim result.maps(old @operation, old @from, old @to)
+  claim result.language == old @language, result.conditions == old @conditions + conditions
+
   @conditions.extend(conditions)
   self
+}
+
+pub spec fn Rule.maps(self, operation: Operation, from: Char, to: Str) -> Bool {
+  @operation == operation and @from == from and @to == to
+}
+
+pub spec fn Rule.is_unrestricted(self) -> Bool {
+  @conditions.is_empty() and every language: Language { @language.covers(language) }
 }
 
 // A text, and what's to be done with it.
