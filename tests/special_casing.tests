@@ -63,6 +63,11 @@ test "Turkish has a dotted and a dotless i" {
   expect standard.lower("I\u{301}\u{307}", turkish) == "ı\u{301}\u{307}"
 }
 
+test "Turkish drops a dot only after a capital I" {
+  text = "{each("i", "ı", "i\u{323}", "z", "")}\u{307}"
+  expect standard.lower(text, Language("tr")) == text
+}
+
 test "Lithuanian keeps an i's dot under an accent" {
   lithuanian = Language("lt")
   expect standard.lower("I\u{323}\u{301} I\u{323}", lithuanian) == "i\u{307}\u{323}\u{301} i\u{323}"
