@@ -17,6 +17,7 @@ test "folding is full, and Turkic lines are just for Turkish and Azerbaijani" {
   cases = CaseTable(ucd.fold_rules(case_folding))
   expect cases.fold("ẞßIİ") == "ssssii\u{307}"
   expect cases.fold("ẞßIİ", Language(each("tr", "az"))) == "ssssıi"
+  expect cases.fold("ẞßIİ", Language(each("lt", "en", "kk"))) == "ssssii\u{307}"
 }
 
 test "a byte order mark and Windows line endings make no difference" {

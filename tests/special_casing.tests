@@ -45,6 +45,11 @@ const standard = CaseTable(ucd.rules(files()))
 expect standard.upper("ßiı") == "SSII"
 expect standard.lower("Iİ") == "ii\u{307}"
 
+test "an empty column of UnicodeData.txt leaves its character alone" {
+  expect standard.upper("IΑΣ\u{301}") == "IΑΣ\u{301}"
+  expect standard.lower("iı\u{301}") == "iı\u{301}"
+}
+
 test "a final sigma ignores accents and apostrophes" {
   expect standard.lower("ΣΑΣ Σ Α'Σ ΑΣ'Α") == "σας σ α'ς ασ'α"
   expect standard.lower("Α\u{301}Σ\u{301} ΑΣ\u{301}Α") == "α\u{301}ς\u{301} ασ\u{301}α"
@@ -80,13 +85,33 @@ test "a context can be negated, repeated and written in any case" {
   expect cases.lower("Σ ΑΣΑ ΑΣ") == "* α*α ασ"
 }
 
+test "a line for one language doesn't reach another" {
+  other = Language(each("", "en", "trv", "ltg"))
+  expect standard.lower("I I\u{307} I\u{301}", other) == "i i\u{307} i\u{301}"
+  expect standard.upper("i i\u{307}", other) == "I I\u{307}"
+}
+
+test "a line's language may be any tag, before or after its context" {
+  tag = each("TR", "crh", "az_Latn", "az-Latn-AZ")
+  words = each("{tag} After_I", "After_I {tag}")
+  cases = CaseTable(ucd.rules(files("0307; ; 0307; 0307; {words};")))
+  expect cases.lower("I\u{307} \u{307}", Language(tag)) == "i \u{307}"
+  expect cases.lower("I\u{307}", Language("az")) == "i\u{307}"
+}
+
+test "only a property with exactly the right name counts" {
+  line = "0020; {each("Changes_When_Lowercased", "Cased_Letter", "Other_Cased")}"
+  given = ucd.Files { ..files(), derived_core_properties: "{derived_core_properties}\n{line}" }
+  expect ucd.rules(given) == ucd.rules(files())
+}
+
 fn error_in(given: ucd.Files) -> Text? {
   _ = ucd.rules(given) catch error { return "{error}" }
   none
 }
 
 test "an unknown context isn't taken for a language" {
-  word = each("Final_Sigm", "After_J", "Not_Final", "Not_tr", "t!")
+  word = each("Final_Sigm", "After_J", "Not_Final", "Not_tr", "t!", "t", "More_Abov")
   expect error_in(files("0049; 0131; ; ; {word};"))
     == "SpecialCasing.txt:1: \"{word}\" isn't a language or a known condition"
 }
@@ -99,12 +124,13 @@ test "a line has at most one language" {
 test "a context is refused if the files lack its property" {
   expect error_in(ucd.Files { ..files(), prop_list: derived_core_properties })
     == "SpecialCasing.txt:4: the condition needs Soft_Dotted, which the files give to no character"
-  incomplete = each(
-    ucd.Files { ..files(), derived_core_properties: "0041; Cased" },
-    ucd.Files { ..files(), derived_core_properties: "0027; Case_Ignorable" },
-    ucd.Files { ..files(), unicode_data: "" },
+  (incomplete, name) = each(
+    (ucd.Files { ..files(), derived_core_properties: "0041; Cased" }, "Case_Ignorable"),
+    (ucd.Files { ..files(), derived_core_properties: "0027; Case_Ignorable" }, "Cased"),
+    (ucd.Files { ..files(), unicode_data: "" }, "combining class 230"),
   )
   expect ucd.rules(incomplete) fails ucd.InvalidLine { problem: :missing_property(_), .. }
+  expect error_in(incomplete) is some(message) and message.contains("needs {name},")
 }
 
 test "a damaged line is reported with its file" {
