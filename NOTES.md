@@ -20,4 +20,4 @@
 - Folding uses only fold rules, and doesn't fall back on lowercase ones.
 - Language tags ignore case, treat `_` as `-`, and drop a POSIX suffix such as `.UTF-8`. An empty tag is the general language. Aliases aren't resolved, so `tur` isn't `tr`.
 - Unicode's files give full folding. Their Turkic folds apply to `tr` and `az`, and their titlecase mappings are ignored.
-- A line of SpecialCasing.txt is refused if it has an unknown context, two languages, or a context whose property no character has.
+- A line of SpecialCasing.txt is refused if it has an unknown context, two languages, or a context whose property no character has. So is one that stops before its uppercase mapping: an empty mapping needs its closing semicolon.

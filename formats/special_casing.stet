@@ -20,16 +20,28 @@ type NamedContext = final_sigma | after_soft_dotted | more_above | before_dot | 
 
 type ContextTest { context: NamedContext, is_negated: Bool }
 
+const lower_column = 1
+const upper_column = 3
+const conditions_column = 4
+
 pub fn rules(contents: Str, properties: Properties) -> List<Rule> {
   records.parse("SpecialCasing.txt", contents).flat_map(record => line_rules(record, properties))
 }
 
 fn line_rules(record: Record, properties: Properties) -> List<Rule> {
   from = record.char(0)
+  lower = record.sequence(lower_column)
+  upper = record.sequence(upper_column)
+
+  // An empty mapping deletes its character, so it needs a semicolon to show that it wasn't cut off.
+  if upper.is_empty() and not record.has_field(conditions_column) {
+    fail record.error(:too_few_fields)
+  }
+
   (language, tests) = parse_conditions(record)
   var found: List<Rule> = [
-    Rule.lower(from, record.sequence(1)).only_in(language),
-    Rule.upper(from, record.sequence(3)).only_in(language),
+    Rule.lower(from, lower).only_in(language),
+    Rule.upper(from, upper).only_in(language),
   ]
   for ContextTest { context, is_negated } in tests {
     if properties.missing_for(context) is some(name) { fail record.error(:missing_property(name)) }
@@ -47,9 +59,9 @@ fn line_rules(record: Record, properties: Properties) -> List<Rule> {
 
 fn parse_conditions(record: Record) -> (Language, List<ContextTest>) {
   var language = Language.general(), tests = List<ContextTest>()
-  if not record.has_field(4) { return (language, tests) }
+  if not record.has_field(conditions_column) { return (language, tests) }
 
-  for word in record.field(4).words() {
+  for word in record.field(conditions_column).words() {
     if parse_context(word) is some(context_test) {
       // Each repeat of Not_Final_Sigma would double the line's rules.
       tests.push_unique(context_test)

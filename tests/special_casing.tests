@@ -141,3 +141,13 @@ test "a damaged line is reported with its file" {
   expect error_in(ucd.Files { ..files(), prop_list: "006A..0069; Soft_Dotted" })
     == `PropList.txt:1: can't read "006A..0069"`
 }
+
+test "a line that stops before its uppercase mapping is refused" {
+  expect error_in(files(each("00DF; 00DF; 0053 0073;", "00DF; 00DF; 0053 0073; # SHARP S")))
+    == "SpecialCasing.txt:1: the line has too few fields"
+}
+
+test "a line's last semicolon is needed only after an empty mapping" {
+  expect CaseTable(ucd.rules(files("00DF; 00DF; 0053 0073; 0053 0053"))).upper("ß") == "SS"
+  expect CaseTable(ucd.rules(files("00DF; 00DF; 0053 0073; ;"))).upper("ß") == ""
+}
