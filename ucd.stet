@@ -33,6 +33,8 @@ const turkic_languages: List<Language> = [Language("tr"), Language("az")]
 
 // Reads the rules for uppercase, lowercase and folding. Titlecase mappings are ignored.
 pub fn rules(files: Files) -> List<Rule> fails InvalidLine {
+  claim terminates
+
   characters = records.parse("UnicodeData.txt", files.unicode_data)
   derived = records.parse("DerivedCoreProperties.txt", files.derived_core_properties)
   properties = Properties {
@@ -51,6 +53,8 @@ pub fn rules(files: Files) -> List<Rule> fails InvalidLine {
 
 // Reads the contents of CaseFolding.txt as full folding, in which ß becomes ss.
 pub fn fold_rules(case_folding: Str) -> List<Rule> fails InvalidLine {
+  claim terminates
+
   var found = List<Rule>()
   for record in records.parse("CaseFolding.txt", case_folding) {
     rule = Rule.fold(record.char(0), record.sequence(2))

@@ -12,6 +12,7 @@ pub type CaseTable { index: RuleIndex }
 pub fn CaseTable.new(take rules: List<Rule>) -> CaseTable fails UnstableFold {
   claim succeeds == folding.is_stable(old rules)
   claim if succeeds { result.rules() == old rules }
+  claim terminates
 
   index = RuleIndex(rules)
   folding.check_stable(index)
@@ -22,12 +23,14 @@ pub fn CaseTable.rules(self) -> [Rule] { @index.rules }
 
 pub fn CaseTable.upper(self, text: Str, language: Language = Language.general()) -> Text {
   claim result.bytes == expected(@rules(), :upper, text, language)
+  claim terminates
 
   @convert(:upper, text, language)
 }
 
 pub fn CaseTable.lower(self, text: Str, language: Language = Language.general()) -> Text {
   claim result.bytes == expected(@rules(), :lower, text, language)
+  claim terminates
 
   @convert(:lower, text, language)
 }
@@ -35,6 +38,7 @@ pub fn CaseTable.lower(self, text: Str, language: Language = Language.general())
 // Returns a form for comparing without regard to case. It isn't meant to be displayed.
 pub fn CaseTable.fold(self, text: Str, language: Language = Language.general()) -> Text {
   claim result.bytes == expected(@rules(), :fold, text, language)
+  claim terminates
 
   @convert(:fold, text, language)
 }
@@ -46,6 +50,7 @@ pub fn CaseTable.equals_ignoring_case(
   language: Language = Language.general(),
 ) -> Bool {
   claim result == (expected(@rules(), :fold, a, language) == expected(@rules(), :fold, b, language))
+  claim terminates
 
   @fold(a, language) == @fold(b, language)
 }

@@ -65,6 +65,10 @@ fn Context.run_around(edit self, at: Size, skipped: CharSet) -> Span {
   claim @chars == old @chars
   claim result.start <= at < result.end, is_whole_run(@chars, skipped, result)
 
+  // This run is remembered, and no other set's run is forgotten.
+  claim any run in @runs { run.skipped == skipped and run.span == result }
+  claim every run in old @runs { run.skipped == skipped or @runs.has(run) }
+
   if edit @runs.first_where(run => run.skipped == skipped) is some(latest) {
     if not (latest.span.start <= at < latest.span.end) {
       latest.span = find_run(@chars, at, skipped)

@@ -26,6 +26,8 @@ pub fn Language.general() -> Language {
 // is the general language. A malformed one, such as `tr,en`, is refused, since it would otherwise
 // match no rules and silently get the general ones.
 pub fn Language.new(tag: Str) -> Language fails InvalidLanguage {
+  claim terminates
+
   // No tag silently turns into the general language, or into a wider one than it names.
   claim if succeeds { result.specificity() == subtag_count(tag) }
 

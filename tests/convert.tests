@@ -69,3 +69,17 @@ test "a long run of accents doesn't take quadratic time" {
   cases = CaseTable([Rule.upper('\u{301}', "").when(inside_word)])
   expect cases.upper("Α{"\u{301}".repeat(200_000)}Ω") == "ΑΩ"
 }
+
+test "several long runs don't take quadratic time, even if conditions skip different sets" {
+  inside_word = [
+    Condition.preceded_by(greek, accents),
+    Condition.followed_by(greek, CharSet.of("\u{301}")),
+  ]
+  cases = CaseTable([Rule.upper('\u{301}', "").when(inside_word)])
+  run = "\u{301}".repeat(200_000)
+  expect cases.upper("{run}Α{run}Β{run}Ω{run}") == "{run}ΑΒΩ{run}"
+}
+
+test "many short words don't take quadratic time" {
+  expect sample().lower("Α\u{301}Σ\u{301} ".repeat(200_000)) == "α\u{301}ς\u{301} ".repeat(200_000)
+}
