@@ -7,7 +7,8 @@ import ./core/condition { Condition }
 import ./core/folding
 import ./core/language { Language }
 import ./core/rule {
-  Operation, Request, Rule, applies, beats, converted, is_winner, replacement, winner_is_used,
+  Operation, Request, Rule, applies, beats, converted, expected, is_winner, replacement,
+  winner_is_used,
 }
 
 pub proof fn folding_twice_changes_nothing(
@@ -64,6 +65,16 @@ pub proof fn unmapped_text_is_untouched(
     Request { operation, language, chars: text.chars.remaining() },
     text,
   )
+}
+
+pub proof fn default_language_is_general(cases: CaseTable, operation: Operation, a: Str, b: Str) {
+  spec rules = cases.rules()
+  spec general = Language.general()
+  claim cases.upper(a).bytes == expected(rules, :upper, a, general)
+  claim cases.lower(a).bytes == expected(rules, :lower, a, general)
+  claim cases.fold(a).bytes == expected(rules, :fold, a, general)
+  claim cases.convert(operation, a).bytes == expected(rules, operation, a, general)
+  claim cases.equals_ignoring_case(a, b) == (cases.fold(a, general) == cases.fold(b, general))
 }
 
 // Where one of a language's own rules applies, the character is replaced by such a rule.

@@ -18,6 +18,7 @@ fn sample() -> CaseTable {
 
 expect sample().upper("") == ""
 expect sample().upper("ßiß") == "SSISS"
+expect sample().convert(:lower, "I") == "i"
 
 test "characters with no mapping pass through" (text: Text) {
   expect CaseTable([]).upper(text) == text
