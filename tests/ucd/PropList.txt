@@ -1,0 +1,1 @@
+0069..006A ; Soft_Dotted
