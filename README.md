@@ -65,11 +65,22 @@ Text isn't normalized, so a one-character é doesn't equal an e followed by an a
 
 ## What's proved
 For every table, text and language:
-- Folding text that is already folded changes nothing.
+- Folding text that is already folded changes nothing. That rests on a check that runs when a table is built, which is proved to refuse just the tables described above.
 - Each character is replaced once, in order, by the winning rule as described above. One that no rule applies to passes through untouched.
-- Where a language's own rule applies, a general rule isn't used. A rule is never used for a language that it doesn't cover.
+- Where a language's own rule applies, a general rule isn't used. A rule is never used for a language that it doesn't cover, and a call with no language uses the general rules.
+- `equals_ignoring_case` is true just when both texts fold alike in the given language. Their order doesn't matter, and a text equals its own fold.
 - `ends_word` ignores the marks that it's given, on both sides of the letter.
-- Every conversion ends, and no call panics, as long as there's enough memory.
+- `Rule.upper`, `Rule.lower` and `Rule.fold` make a general rule with no conditions. `when` only adds conditions, and `only_in` only sets the language.
+- A set has just the characters that it was built from. A condition has the side and the sets that it was given, and `negated` gives its opposite.
+- Converting, comparing, building a table, and reading a tag or Unicode's files all come to an end. No call panics, as long as there's enough memory.
+
+The proofs take a table's rules as given, and don't say that they're right for any language. Of a language tag, they say only that one of plain ASCII letters is accepted and lowercased, and that an accepted tag keeps its number of subtags. They set no limit on time or memory.
 
 ## What's only tested
-Reading Unicode's files and language tags, the shorthand for writing rules (such as `Rule.upper` and `CharSet.of`), `equals_ignoring_case`, the wording of errors, and speed on a long run of accents. The tests also compare generated tables with a slow model, and a table of all of Unicode with the `unicode` library.
+- **The rules that come from Unicode's files,** including which characters count as letters and marks. The five contexts are compared with a model of the standard, on every four-character text of twelve sample characters. A table of all of Unicode is compared with the `unicode` library, in the general language. Turkish, Azerbaijani and Lithuanian have examples. The tests use excerpts and generated files, and not Unicode's own downloads.
+- **The rest of reading a language tag,** against a model.
+- **Speed,** on long runs of accents and on many short words.
+- **The wording of errors.**
+- **Use from another project.** A script adds the package to a new one and runs both programs on this page. Another runs examples/.
+
+The tests also compare generated tables with a slow model. To check everything, run `stet prove --thorough` and `stet test --thorough --scripts`.
