@@ -77,7 +77,6 @@ pub fn CharSet.union(self, other: CharSet) -> CharSet {
 pub fn CharSet.is_empty(self) -> Bool {
   claim result == every char: Char { not @includes(char) }
 
-  prove if @ranges.first() is some(range) { @includes(range.first) }
   @ranges.is_empty()
 }
 

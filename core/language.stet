@@ -60,7 +60,6 @@ fn is_subtag(text: Str) -> Bool {
 pub fn Language.is_general(self) -> Bool {
   claim result == every other: Language { @covers(other) }
 
-  prove @covers(Language { subtags: [] }) == @subtags.is_empty()
   @subtags.is_empty()
 }
 
