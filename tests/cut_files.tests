@@ -1,0 +1,42 @@
+// Reads Unicode's files when they've been cut short, as by a download that stopped.
+
+import lettercase/ucd
+
+// These lines are laid out as in the real files.
+const unicode_data = """
+  0307;COMBINING DOT ABOVE;Mn;230;NSM;;;;;N;NON-SPACING DOT ABOVE;;;;
+  0041;LATIN CAPITAL LETTER A;Lu;0;L;;;;;N;;;;0061;
+  0061;LATIN SMALL LETTER A;Ll;0;L;;;;;N;;;0041;;0041
+  10400;DESERET CAPITAL LETTER LONG I;Lu;0;L;;;;;N;;;;10428;
+  """
+
+const special_casing = """
+  00DF; 00DF; 0053 0073; 0053 0053; # LATIN SMALL LETTER SHARP S
+  03A3; 03C2; 03A3; 03A3; Final_Sigma; # GREEK CAPITAL LETTER SIGMA
+  0307; 0307; ; ; lt After_Soft_Dotted; # COMBINING DOT ABOVE
+  0049; 0131; 0049; 0049; tr Not_Before_Dot; # LATIN CAPITAL LETTER I
+  """
+
+const case_folding = """
+  0049; C; 0069; # LATIN CAPITAL LETTER I
+  0049; T; 0131; # LATIN CAPITAL LETTER I
+  00DF; F; 0073 0073; # LATIN SMALL LETTER SHARP S
+  10400; C; 10428; # DESERET CAPITAL LETTER LONG I
+  """
+
+const whole = ucd.Files {
+  unicode_data,
+  special_casing,
+  case_folding,
+  derived_core_properties: "0041..005A ; Cased\n0300..036F ; Case_Ignorable",
+  prop_list: "0069..006A ; Soft_Dotted",
+}
+
+test "a Turkish line that's cut before its language doesn't become a general rule" {
+  cut = ucd.Files { ..whole, special_casing: "0049; 0131; 0049; 0049;" }
+  expect ucd.rules(cut) fails ucd.InvalidLine { line: 1, .. }
+}
+
+test "a mapping that's cut in two is refused" {
+  expect ucd.fold_rules(each("00DF; F; 0073", "0041; C; 006")) fails ucd.InvalidLine { line: 1, .. }
+}
