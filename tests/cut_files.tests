@@ -1,5 +1,6 @@
 // Reads Unicode's files when they've been cut short, as by a download that stopped.
 
+import lettercase { Rule }
 import lettercase/ucd
 
 // These lines are laid out as in the real files.
@@ -39,4 +40,46 @@ test "a Turkish line that's cut before its language doesn't become a general rul
 
 test "a mapping that's cut in two is refused" {
   expect ucd.fold_rules(each("00DF; F; 0073", "0041; C; 006")) fails ucd.InvalidLine { line: 1, .. }
+}
+
+fn cuts(contents: Str) -> List<Text> {
+  file = "{contents}\n"
+  List.filled_by(file.size + 1, size => "{file[..size]}")
+}
+
+// The sets in a rule's conditions are left out, since they shrink with the lines that are missing.
+fn outline(rule: Rule) -> Text {
+  "{rule.operation} {rule.from} to {rule.to} in {rule.language} if {rule.conditions.size}"
+}
+
+fn refuses_or_invents_nothing(cut: ucd.Files) -> Bool {
+  rules = ucd.rules(cut) catch _ { return true }
+  Set.of(ucd.rules(whole).map(outline)).has_all(Set.of(rules.map(outline)))
+}
+
+test "wherever a file is cut, it gives no rule that the whole file doesn't" {
+  for cut in cuts(unicode_data) {
+    expect refuses_or_invents_nothing(ucd.Files { ..whole, unicode_data: cut })
+  }
+
+  for cut in cuts(special_casing) {
+    expect refuses_or_invents_nothing(ucd.Files { ..whole, special_casing: cut })
+  }
+
+  for cut in cuts(case_folding) {
+    expect refuses_or_invents_nothing(ucd.Files { ..whole, case_folding: cut })
+  }
+}
+
+test "a file of whole lines is read the same with or without its last line break" {
+  ending = each("\n", "\r\n")
+  ended = ucd.Files {
+    unicode_data: "{whole.unicode_data}{ending}",
+    special_casing: "{whole.special_casing}{ending}",
+    case_folding: "{whole.case_folding}{ending}",
+    derived_core_properties: "{whole.derived_core_properties}{ending}",
+    prop_list: "{whole.prop_list}{ending}",
+  }
+
+  expect ucd.rules(ended) == ucd.rules(whole)
 }
