@@ -21,3 +21,4 @@
 - Language tags ignore case, treat `_` as `-`, and drop a POSIX suffix such as `.UTF-8`. An empty tag is the general language. Aliases aren't resolved, so `tur` isn't `tr`.
 - Unicode's files give full folding. Their Turkic folds apply to `tr` and `az`, and their titlecase mappings are ignored.
 - A line of SpecialCasing.txt is refused if it has an unknown context, two languages, or a context whose property no character has. So is one that stops before its uppercase mapping: an empty mapping needs its closing semicolon.
+- A file that stops in a mapping, or where conditions could follow, is refused as cut short. So the last line of an excerpt should end with a comment or a line break.

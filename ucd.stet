@@ -59,7 +59,7 @@ pub fn fold_rules(case_folding: Str) -> List<Rule> fails InvalidLine {
   for record in records.parse("CaseFolding.txt", case_folding) {
     rule = Rule.fold(record.char(0), record.sequence(2))
 
-    // A line that was cut short would otherwise delete its character.
+    // A line with no mapping would otherwise delete its character.
     if rule.to.is_empty() { fail record.error(:too_few_fields) }
     match record.field(1) {
       "C" | "F" => found.push(rule)
@@ -86,7 +86,8 @@ fn simple_rules(characters: [Record]) -> List<Rule> {
 }
 
 fn with_property(lines: [Record], name: Str) -> CharSet {
-  wanted = lines.filter(record => record.field(1) == name)
+  // A name that was cut short only leaves its line out.
+  wanted = lines.filter(record => record.possibly_cut_field(1) == name)
   CharSet.of_ranges(wanted.map(record => record.range(0)))
 }
 

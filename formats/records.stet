@@ -8,6 +8,7 @@ pub data InvalidLine { file: Text, line: Int, problem: Problem }
 
 pub type Problem =
   | too_few_fields
+  | cut_short
   | invalid_field(Text)
   | unknown_condition(Text)
   | second_language(Text)
@@ -17,6 +18,7 @@ InvalidLine is Shown {
   fn text(self) -> Text {
     reason = match @problem {
       :too_few_fields => "the line has too few fields"
+      :cut_short => "the file stops inside this line. If the line is whole, add a line break"
       :invalid_field(field) => "can't read \"{field}\""
       :unknown_condition(word) => "\"{word}\" isn't a language or a known condition"
       :second_language(tag) => "\"{tag}\" is a second language, and needs a line of its own"
@@ -27,15 +29,19 @@ InvalidLine is Shown {
   }
 }
 
-pub type Record { file: Str, line: Int, fields: List<Str> }
+// A record is unfinished if its last field runs into the end of the file, with no comment or line
+// break after it.
+pub type Record { file: Str, line: Int, fields: List<Str>, is_unfinished: Bool }
 
 // Leaves out blank lines and comments.
 pub fn parse(file: Str, contents: Str) -> List<Record> {
   var records = List<Record>()
-  for index, line in contents.lines() {
-    (content, _) = line.cut('#')
+  lines = contents.lines()
+  for index, line in lines {
+    (content, comment) = line.cut('#')
     if content.is_blank() { continue }
-    records.push(Record { file, line: index + 1, fields: content.split(';').list() })
+    is_unfinished = comment is none and index == lines.size - 1 and not contents.ends_with("\n")
+    records.push(Record { file, line: index + 1, fields: content.split(';').list(), is_unfinished })
   }
 
   records
@@ -47,7 +53,14 @@ pub fn Record.error(self, take problem: Problem) -> InvalidLine {
 
 pub fn Record.has_field(self, column: Size) -> Bool { column < @fields.size }
 
+// Refuses a field that may have lost its end, since what's left could be another mapping, or a
+// rule for every language.
 pub fn Record.field(self, column: Size) -> Str {
+  if @is_unfinished and column == @fields.size - 1 { fail @error(:cut_short) }
+  @possibly_cut_field(column)
+}
+
+pub fn Record.possibly_cut_field(self, column: Size) -> Str {
   field = @fields.get(column) else fail @error(:too_few_fields)
   field.trim()
 }

@@ -26,7 +26,7 @@ test "a byte order mark and Windows line endings make no difference" {
 }
 
 fn fold_error(line: Str) -> Text? {
-  _ = ucd.fold_rules("# A comment\n{line}") catch error { return "{error}" }
+  _ = ucd.fold_rules("# A comment\n{line}\n") catch error { return "{error}" }
   none
 }
 

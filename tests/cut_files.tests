@@ -35,11 +35,14 @@ const whole = ucd.Files {
 
 test "a Turkish line that's cut before its language doesn't become a general rule" {
   cut = ucd.Files { ..whole, special_casing: "0049; 0131; 0049; 0049;" }
-  expect ucd.rules(cut) fails ucd.InvalidLine { line: 1, .. }
+  message = "{ucd.rules(cut).size} rules" catch error { "{error}" }
+  expect message
+    == "SpecialCasing.txt:1: the file stops inside this line. If the line is whole, add a line break"
 }
 
 test "a mapping that's cut in two is refused" {
-  expect ucd.fold_rules(each("00DF; F; 0073", "0041; C; 006")) fails ucd.InvalidLine { line: 1, .. }
+  cut = each("00DF; F; 0073", "0041; C; 006")
+  expect ucd.fold_rules(cut) fails ucd.InvalidLine { line: 1, problem: :cut_short, .. }
 }
 
 fn cuts(contents: Str) -> List<Text> {

@@ -81,7 +81,7 @@ test "Lithuanian keeps an i's dot under an accent" {
 }
 
 test "a context can be negated, repeated and written in any case" {
-  cases = CaseTable(ucd.rules(files("03A3; 002A; ; ;{" not_FINAL_sigma".repeat(50)}")))
+  cases = CaseTable(ucd.rules(files("03A3; 002A; ; ;{" not_FINAL_sigma".repeat(50)}\n")))
   expect cases.lower("Σ ΑΣΑ ΑΣ") == "* α*α ασ"
 }
 
@@ -143,11 +143,11 @@ test "a damaged line is reported with its file" {
 }
 
 test "a line that stops before its uppercase mapping is refused" {
-  expect error_in(files(each("00DF; 00DF; 0053 0073;", "00DF; 00DF; 0053 0073; # SHARP S")))
+  expect error_in(files(each("00DF; 00DF; 0053 0073;\n", "00DF; 00DF; 0053 0073; # SHARP S")))
     == "SpecialCasing.txt:1: the line has too few fields"
 }
 
 test "a line's last semicolon is needed only after an empty mapping" {
-  expect CaseTable(ucd.rules(files("00DF; 00DF; 0053 0073; 0053 0053"))).upper("ß") == "SS"
-  expect CaseTable(ucd.rules(files("00DF; 00DF; 0053 0073; ;"))).upper("ß") == ""
+  expect CaseTable(ucd.rules(files("00DF; 00DF; 0053 0073; 0053 0053\n"))).upper("ß") == "SS"
+  expect CaseTable(ucd.rules(files("00DF; 00DF; 0053 0073; ;\n"))).upper("ß") == ""
 }
