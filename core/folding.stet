@@ -62,9 +62,9 @@ fn check_stable_in(index: RuleIndex, language: Language) fails UnstableFold {
   claim succeeds == is_stable_in(index.rules, language)
 
   for rule in index.rules {
-    if rule.operation == :fold and find_chain(index, language, rule.from) is some(chain) {
-      fail :chain(chain)
-    }
+    // Another language's rule can't start a chain here, and trying each would take cubic time.
+    if rule.operation != :fold or not rule.language.covers(language) { continue }
+    if find_chain(index, language, rule.from) is some(chain) { fail :chain(chain) }
   }
 }
 
