@@ -19,3 +19,8 @@ test "ranges may overlap, be empty or be out of order" (ends: List<(u8, u8)>, co
   is_inside = ends.any(((first, last)) => first <= code <= last)
   expect CharSet.of_ranges(ranges).has(Char(code)) == is_inside
 }
+
+test "a set is the same whether or not its ranges are split at the surrogates" {
+  halves = CharSet.range('\u{0}', '\u{d7ff}').union(CharSet.range('\u{e000}', '\u{10ffff}'))
+  expect halves == CharSet.range('\u{0}', '\u{10ffff}')
+}
