@@ -5,15 +5,21 @@ pub data CharRange { first: Char, last: Char }
 
 spec fn CharRange.has(self, char: Char) -> Bool { @first <= char <= @last }
 
-// Ranges that touch are merged, and a lookup is a binary search.
+// Ranges that touch are merged, so that `==` compares members. A lookup is a binary search.
 pub type CharSet { ranges: List<CharRange> }
-  claim are_in_order(@ranges)
+  claim are_in_order(@ranges), are_apart(@ranges)
 
 CharSet is Equal
 
 spec fn are_in_order(ranges: [CharRange]) -> Bool {
   (every range in ranges { range.first <= range.last }) and every j in 0..ranges.size {
     every i in 0..j { ranges[i].last < ranges[j].first }
+  }
+}
+
+spec fn are_apart(ranges: [CharRange]) -> Bool {
+  every at in 1..ranges.size {
+    any char: Char { ranges[at - 1].last < char < ranges[at].first }
   }
 }
 
@@ -39,6 +45,7 @@ pub fn CharSet.of_ranges(ranges: [CharRange]) -> CharSet {
 fn add_range(edit merged: List<CharRange>, range: CharRange) {
   proved require are_in_order(merged), every done in merged { done.first <= range.first }
   claim are_in_order(merged), every done in merged { done.first <= range.first }
+  claim if are_apart(old merged) { are_apart(merged) }
   claim every char: Char {
     merged.any(each => each.has(char))
       == (range.has(char) or (old merged).any(each => each.has(char)))
