@@ -52,11 +52,16 @@ fn add_range(edit merged: List<CharRange>, range: CharRange) {
   }
 
   if range.last < range.first { return }
-  if edit merged.last() is some(previous) and Int(range.first) <= Int(previous.last) + 1 {
+  if edit merged.last() is some(previous) and Int(range.first) <= code_after(previous.last) {
     if previous.last < range.last { previous.last = range.last }
   } else {
     merged.push(range)
   }
+}
+
+// The surrogates, from U+D800 to U+DFFF, aren't characters.
+fn code_after(char: Char) -> Int {
+  if char == '\u{d7ff}' { 0xe000 } else { Int(char) + 1 }
 }
 
 // Returns the set of the characters in a text.
