@@ -21,7 +21,7 @@ fn main() {
 
   Console.print(cases.upper("iß"))  // ISS
   Console.print(cases.upper("iß", Language("tr-TR")))  // İSS
-  Console.print(cases.lower("ΣοφοΣ"))  // σοφος
+  Console.print(cases.lower("ΣοφόΣ"))  // σοφός
   Console.print(cases.fold("straße"))  // strasse
 }
 ```

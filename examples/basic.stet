@@ -36,5 +36,6 @@ fn main() {
   Console.print(cases.upper("izmir", turkish))                        // İZMİR
   Console.print(cases.lower("ISPARTA", Language("tr-TR")))            // ısparta
   Console.print(cases.lower("ΣΟΦΟ\u{301}Σ"))                          // σοφός
+  Console.print(cases.lower("ΠΡΟΣΌΝ"))                                // προσόν
   Console.print("{cases.equals_ignoring_case("Straße", "STRASSE")}")  // true
 }
