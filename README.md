@@ -8,7 +8,7 @@ Add it with `stet add PATH/TO/THIS/FOLDER text/lettercase`.
 import text/lettercase { CaseTable, CharSet, Condition, Language, Rule }
 
 fn main() {
-  letters = CharSet.range('Α', 'ω')
+  letters = CharSet.of("Ά").union(CharSet.range('Έ', 'ώ'))
   accents = CharSet.range('\u{300}', '\u{36f}')
   cases = CaseTable([
     Rule.upper('ß', "SS"),

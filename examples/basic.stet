@@ -18,9 +18,10 @@ fn alphabet(capitals: Str, small_letters: Str) -> List<Rule> {
 
 fn main() {
   turkish = Language("tr")
-  ends_word = Condition.ends_word(CharSet.range('Α', 'ω'), CharSet.range('\u{300}', '\u{36f}'))
+  letters = CharSet.of("Ά").union(CharSet.range('Έ', 'ώ'))
+  ends_word = Condition.ends_word(letters, CharSet.range('\u{300}', '\u{36f}'))
   latin = alphabet("ABCDEFGHIJKLMNOPQRSTUVWXYZ", "abcdefghijklmnopqrstuvwxyz")
-  greek = alphabet("ΑΒΓΔΕΖΗΘΙΚΛΜΝΞΟΠΡΣΤΥΦΧΨΩ", "αβγδεζηθικλμνξοπρστυφχψω")
+  greek = alphabet("ΑΒΓΔΕΖΗΘΙΚΛΜΝΞΟΠΡΣΤΥΦΧΨΩΆΈΉΊΌΎΏΪΫ", "αβγδεζηθικλμνξοπρστυφχψωάέήίόύώϊϋ")
   special: List<Rule> = [
     Rule.upper('ß', "SS"),
     Rule.fold('ß', "ss"),

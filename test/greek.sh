@@ -10,9 +10,9 @@ trap 'rm -rf "$work"' EXIT
 check() {
   sed -e 's|^import text/|import |' -e '/Console\.print/d' -e '$d' > "$work/main.stet"
   cat >> "$work/main.stet" <<'END'
-  greek = "ΑΒΓΔΕΖΗΘΙΚΛΜΝΞΟΠΡΣΤΥΦΧΨΩΆΈΉΊΌΎΏΪΫαβγδεζηθικλμνξοπρσςτυφχψωάέήίόύώϊϋΐΰ"
-  for char in "{greek} .,\u{37e}\u{387}".chars {
-    is_letter = greek.char_list().has(char)
+  modern = "ΑΒΓΔΕΖΗΘΙΚΛΜΝΞΟΠΡΣΤΥΦΧΨΩΆΈΉΊΌΎΏΪΫαβγδεζηθικλμνξοπρσςτυφχψωάέήίόύώϊϋΐΰ"
+  for char in "{modern} .,\u{37e}\u{387}".chars {
+    is_letter = modern.char_list().has(char)
     if cases.lower("{char}Σ").ends_with("ς") != is_letter { panic("wrong sigma after {char}") }
     if cases.lower("αΣ{char}").starts_with("ασ") != is_letter { panic("wrong sigma before {char}") }
   }
