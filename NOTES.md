@@ -1,9 +1,12 @@
 # Notes
 
 ## Open questions
-- **What if the supplied tables can't keep folding stable,** as when A folds to B and B folds to C? They're refused when the table is built, and so is a fold rule with a condition. Following the chain instead would silently change what a rule says.
+- **What if the supplied tables can't keep folding stable,** as when A folds to B and B folds to C? They're refused when the table is built, and so is a fold rule with a condition. Following the chain instead would silently change what a rule says. So, as in Unicode, a text doesn't always fold like its own lowercase: Lithuanian Ì doesn't, and nor does a Turkish I with a separate dot.
 - **What form do the tables take?** The spec doesn't say. They're a list of rules, written in code or read from the Unicode Character Database's files.
 - **What if two rules tie?** The later one wins, so that a user can add corrections to the end of a standard table. An accidental duplicate isn't reported.
+- **Should a correction at the end of a table beat an earlier rule that has conditions?** It doesn't. If `Rule.upper('Σ', "Ϲ")` is added to Unicode's rules, ΣΟΦΟΣ becomes ϹΟΦΟΣ, because the line for a final sigma has an uppercase mapping too. The user has to filter that rule out. The alternative is for order alone to decide within a language.
+- **Should a Unicode file that has lost whole lines be refused?** It's read as an excerpt, so a download that stopped at a line's end or in a comment silently loses rules. A file whose lines end in a lone CR is read as one line. The alternative is a strict reader that asks for the closing `# EOF`, which UnicodeData.txt doesn't have.
+- **Should a language tag be checked or matched more closely?** `tur` and `Turkish_Turkey.1254` silently get the general rules, and `de-CH` doesn't cover `de-Latn-CH`. Whatever follows a `.` or an `@` is dropped unread, so the list `en_US.UTF-8,tr_TR.UTF-8` is read as `en-US`. The alternative is to refuse such tags, or to hold a table of aliases.
 
 ## Rules that must always hold
 1. Folding text that is already folded changes nothing.

@@ -49,7 +49,7 @@ fn main() {
 }
 ```
 
-`ucd.rules` returns a list, so you can add your own rules to its end. If you only fold, `ucd.fold_rules` needs just CaseFolding.txt. Both fail with an `InvalidLine` that names the file and the line.
+`ucd.rules` returns a list, so you can add your own rules to its end, though a standard rule with conditions still beats one of yours without. If you only fold, `ucd.fold_rules` needs just CaseFolding.txt. Both fail with an `InvalidLine` that names the file and the line. A file that has lost whole lines is taken for an excerpt, so check that your download is complete.
 
 examples/basic.stet builds whole alphabets by hand, and examples/convert.stet converts a file by Unicode's tables.
 
@@ -61,7 +61,7 @@ examples/basic.stet builds whole alphabets by hand, and examples/convert.stet co
 - **If several rules apply,** the narrowest language wins, then a rule with conditions, and then the later rule.
 - **Folding must be stable.** `CaseTable` fails with `UnstableFold` if a fold rule has conditions, or if folding some character twice would differ from folding it once, in any language.
 
-Text isn't normalized, so a one-character é doesn't equal an e followed by an accent. Normalize first if it should. A conversion takes time in proportion to the text, and four bytes of working memory for each character.
+Text isn't normalized, so a one-character é doesn't equal an e followed by an accent. Normalize first if it should. A conversion takes time in proportion to the text and to how many rules its characters have, and four bytes of working memory for each character.
 
 ## What's proved
 For every table, text and language:
@@ -77,10 +77,10 @@ For every table, text and language:
 The proofs take a table's rules as given, and don't say that they're right for any language. Of a language tag, they say only that one of plain ASCII letters is accepted and lowercased, and that an accepted tag keeps its number of subtags. They set no limit on time or memory.
 
 ## What's only tested
-- **The rules that come from Unicode's files,** including which characters count as letters and marks. The five contexts are compared with a model of the standard, on every four-character text of twelve sample characters. A table of all of Unicode is compared with the `unicode` library, in the general language. Turkish, Azerbaijani and Lithuanian have examples. The tests use excerpts and generated files, and not Unicode's own downloads.
+- **The rules that come from Unicode's files,** including which characters count as letters and marks. The five contexts are compared with a model of the standard, on every four-character text of twelve sample characters. A table of all of Unicode is compared with the `unicode` library, in the general language. Turkish, Azerbaijani and Lithuanian have examples. Sample files are cut at every byte, and never give a rule that the whole file lacks. The tests use excerpts and generated files, and not Unicode's own downloads.
 - **The rest of reading a language tag,** against a model.
-- **Speed,** on long runs of accents and on many short words.
+- **Speed,** on long runs of accents, on many short words, and in building tables of hundreds of languages.
 - **The wording of errors.**
-- **Use from another project.** A script adds the package to a new one and runs both programs on this page. Another runs examples/.
+- **Use from another project.** A script adds the package to a new one and runs both programs on this page. Others run examples/, and check the examples' Greek.
 
 The tests also compare generated tables with a slow model. To check everything, run `stet prove --thorough` and `stet test --thorough --scripts`.
