@@ -1,27 +1,42 @@
 # Notes
 
 ## Open questions
-- **What if the supplied tables can't keep folding stable,** as when A folds to B and B folds to C? They're refused when the table is built, and so is a fold rule with a condition. Following the chain instead would silently change what a rule says. So, as in Unicode, a text doesn't always fold like its own lowercase: Lithuanian Ì doesn't, and nor does a Turkish I with a separate dot.
-- **What form do the tables take?** The spec doesn't say. They're a list of rules, written in code or read from the Unicode Character Database's files.
-- **What if two rules tie?** The later one wins, so that a user can add corrections to the end of a standard table. An accidental duplicate isn't reported.
-- **Should a correction at the end of a table beat an earlier rule that has conditions?** It doesn't. If `Rule.upper('Σ', "Ϲ")` is added to Unicode's rules, ΣΟΦΟΣ becomes ϹΟΦΟΣ, because the line for a final sigma has an uppercase mapping too. The user has to filter that rule out. The alternative is for order alone to decide within a language.
-- **Should a Unicode file that has lost whole lines be refused?** It's read as an excerpt, so a download that stopped at a line's end or in a comment silently loses rules. A file whose lines end in a lone CR is read as one line. The alternative is a strict reader that asks for the closing `# EOF`, which UnicodeData.txt doesn't have.
-- **Should a language tag be checked or matched more closely?** `tur` and `Turkish_Turkey.1254` silently get the general rules, and `de-CH` doesn't cover `de-Latn-CH`. Whatever follows a `.` or an `@` is dropped unread, so the list `en_US.UTF-8,tr_TR.UTF-8` is read as `en-US`. The alternative is to refuse such tags, or to hold a table of aliases.
+- **Should a correction to one of Unicode's uppercase mappings change titlecase too?** It does only if its language is narrower. Every titlecase mapping in the files becomes a rule, even one that's the same as the uppercase mapping, and titlecase beats uppercase within a language. So a general correction needs a `Rule.title` beside it. The alternative is to leave out the mappings that repeat an uppercase one.
+- **Should UnicodeData.txt be refused whenever it lacks its last line break?** Its last column is the titlecase mapping, so such a file may have been cut there. It's refused unless that line has neither a titlecase nor an uppercase mapping. Then a cut could only lose a rule, as losing the whole line would, and an excerpt that ends with a capital letter's line is still read.
 
 ## Rules that must always hold
+Converting includes titlecasing.
 1. Folding text that is already folded changes nothing.
 2. A language's own rule beats the general one, and never touches text in another language.
 3. Accent marks are skipped when deciding whether a letter ends a word.
 4. Characters with no mapping pass through untouched.
 5. Every character is converted once, in order, by a rule whose conditions hold in the text that was passed in.
 6. No text makes a conversion crash or stall.
+7. Outside the starts that it capitalizes, titlecasing gives just what lowercasing the whole text gives there, or the text untouched if the rest is kept.
+8. Titlecase rules and pairs never change uppercasing, lowercasing, folding or comparing.
 
 ## Other rules
+- A table is a list of rules, written in code or read from the Unicode Character Database's files.
+- A table that can't keep folding stable, as when A folds to B and B folds to C, is refused when it's built, and so is a fold rule with a condition. So, as in Unicode, a text doesn't always fold like its own lowercase: Lithuanian Ì doesn't, and nor does a Turkish I with a separate dot.
+- If two rules tie, the later one wins, so that a user can add corrections to the end of a standard table. An accidental duplicate isn't reported.
+- A correction without conditions doesn't beat an earlier rule that has them. If `Rule.upper('Σ', "Ϲ")` is added to Unicode's rules, ΣΟΦΟΣ becomes ϹΟΦΟΣ, because the line for a final sigma has an uppercase mapping too. The user has to filter that rule out.
 - A sigma that stands alone isn't final, as in Unicode.
 - A character that a condition both wants and skips is skipped, such as the Greek iota subscript.
 - At the edge of the text there's no neighbor, so only a negated condition holds there.
 - Folding uses only fold rules, and doesn't fall back on lowercase ones.
-- Language tags ignore case, treat `_` as `-`, and drop a POSIX suffix such as `.UTF-8`. An empty tag is the general language. Aliases aren't resolved, so `tur` isn't `tr`.
-- Unicode's files give full folding. Their Turkic folds apply to `tr` and `az`, and their titlecase mappings are ignored.
+- Language tags ignore case, and treat `_` as `-`. An empty tag is the general language. Whatever follows a `.` or an `@` is dropped unread, so the list `en_US.UTF-8,tr_TR.UTF-8` is read as `en-US`.
+- Aliases aren't resolved, so `tur` and `Turkish_Turkey.1254` silently get the general rules. `de-CH` doesn't cover `de-Latn-CH`.
+- Unicode's files give full folding. Their Turkic folds apply to `tr` and `az`.
+- A Unicode file that has lost whole lines is read as an excerpt, so a download that stopped at a line's end or in a comment silently loses rules. A file whose lines end in a lone CR is read as one line.
 - A line of SpecialCasing.txt is refused if it has an unknown context, two languages, or a context whose property no character has. So is one that stops before its uppercase mapping: an empty mapping needs its closing semicolon.
 - A file that stops in a mapping, or where conditions could follow, is refused as cut short. So the last line of an excerpt should end with a comment or a line break.
+
+### Titlecase
+- Titlecasing needs the user's letters and marks. A character in both is a mark. A letter begins a word unless another letter comes before it, skipping marks.
+- A word's start is its first letter and the marks directly after it. The start is capitalized, and the rest is lowercased. There's no list of small words or special names.
+- A pair matches when a word's first letter and a letter directly after it lowercase to it, where they stand in the whole text. The start is then both letters and the marks directly after them. A pair reaches narrower tags. Only the two lowercase forms joined together are compared, so one of them may be empty.
+- In a start, titlecase and uppercase rules compete. The narrowest language wins, then titlecase, then a rule with conditions, and then the later rule. If none applies, the character stays.
+- With first word only, later words are treated like the rest. With keep the rest, whatever isn't capitalized stays as it was. Both are off by default, and they can be combined.
+- From Unicode's files, the letters are the cased characters and the decimal digits, the marks are the case-ignorable characters, and there are no pairs. Files in which no character is cased, or none is case-ignorable, are refused for this, as they are for a final sigma.
+- Unicode's simple and special titlecase mappings are read, with their languages and contexts, and damaged ones are refused. A separate iota subscript, U+0345, stays as it is in a start.
+- An empty titlecase mapping in UnicodeData.txt leaves the uppercase one to apply. In SpecialCasing.txt it deletes the character.
