@@ -14,6 +14,7 @@ import ./core/rule
 // A table, and the rules that it's built from.
 pub type CaseTable = case_table.CaseTable
 pub type Rule = rule.Rule
+pub type RuleKind = rule.RuleKind
 pub type Operation = rule.Operation
 pub type Language = language.Language
 

@@ -53,7 +53,7 @@ pub proof fn unmapped_text_is_untouched(
   language: Language,
 ) {
   require every rule in cases.rules() {
-    if rule.operation == operation and rule.language.covers(language) {
+    if rule.operation == operation.rule_kind and rule.language.covers(language) {
       not text.chars.remaining().has(rule.from)
     }
   }
@@ -62,7 +62,7 @@ pub proof fn unmapped_text_is_untouched(
 
   kept_text_is_unchanged(
     cases.rules(),
-    Request { operation, language, chars: text.chars.remaining() },
+    Request { operation: operation.rule_kind, language, chars: text.chars.remaining() },
     text,
   )
 }
@@ -73,7 +73,7 @@ pub proof fn default_language_is_general(cases: CaseTable, operation: Operation,
   claim cases.upper(a).bytes == expected(rules, :upper, a, general)
   claim cases.lower(a).bytes == expected(rules, :lower, a, general)
   claim cases.fold(a).bytes == expected(rules, :fold, a, general)
-  claim cases.convert(operation, a).bytes == expected(rules, operation, a, general)
+  claim cases.convert(operation, a).bytes == expected(rules, operation.rule_kind, a, general)
   claim cases.equals_ignoring_case(a, b) == (cases.fold(a, general) == cases.fold(b, general))
 }
 

@@ -62,8 +62,8 @@ pub fn CaseTable.convert(
   text: Str,
   language: Language = Language.general(),
 ) -> Text {
-  claim result.bytes == expected(@rules(), operation, text, language)
+  claim result.bytes == expected(@rules(), operation.rule_kind, text, language)
   claim terminates
 
-  @index.convert(operation, text, language)
+  @index.convert(operation.rule_kind, text, language)
 }

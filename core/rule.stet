@@ -3,12 +3,20 @@
 import ./condition { Condition }
 import ./language { Language }
 
-pub type Operation = upper | lower | fold
+pub type RuleKind = upper | lower | fold | title
+
+// What can be done to a text by rules alone. Titlecasing isn't here, since it needs to be told what
+// a word is.
+pub table Operation | rule_kind: RuleKind {
+  upper             | :upper
+  lower             | :lower
+  fold              | :fold
+}
 
 // Replaces one character with any number of them, in text whose language `language` covers, if all
 // of the conditions hold.
 pub data Rule {
-  operation: Operation,
+  operation: RuleKind,
   from: Char,
   to: Text,
   language: Language = Language.general(),
@@ -33,6 +41,13 @@ pub fn Rule.fold(from: Char, take to: Text) -> Rule {
   Rule { operation: :fold, from, to }
 }
 
+// A table needs these only where a word's start differs from uppercase.
+pub fn Rule.title(from: Char, take to: Text) -> Rule {
+  claim result.maps(:title, from, old to), result.is_unrestricted()
+
+  Rule { operation: :title, from, to }
+}
+
 // Replaces the rule's language.
 pub fn Rule.only_in(take self, take language: Language) -> Rule {
   claim result.maps(old @operation, old @from, old @to)
@@ -50,7 +65,7 @@ pub fn Rule.when(take self, conditions: [Condition]) -> Rule {
   self
 }
 
-pub spec fn Rule.maps(self, operation: Operation, from: Char, to: Str) -> Bool {
+pub spec fn Rule.maps(self, operation: RuleKind, from: Char, to: Str) -> Bool {
   @operation == operation and @from == from and @to == to
 }
 
@@ -59,7 +74,7 @@ pub spec fn Rule.is_unrestricted(self) -> Bool {
 }
 
 // A text, and what's to be done with it.
-pub spec data Request { operation: Operation, language: Language, chars: List<Char> }
+pub spec data Request { operation: RuleKind, language: Language, chars: List<Char> }
 
 pub spec fn applies(rule: Rule, request: Request, at: Int) -> Bool {
   rule.operation == request.operation
@@ -106,7 +121,7 @@ pub spec fn converted(rules: [Rule], request: Request, count: Int) -> [u8] {
 }
 
 // What a whole text turns into.
-pub spec fn expected(rules: [Rule], operation: Operation, text: Str, language: Language) -> [u8] {
+pub spec fn expected(rules: [Rule], operation: RuleKind, text: Str, language: Language) -> [u8] {
   chars = text.chars.remaining()
   converted(rules, Request { operation, language, chars }, chars.size)
 }

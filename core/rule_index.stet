@@ -3,7 +3,7 @@
 import ./context { Context }
 import ./language { Language }
 import ./rule {
-  Operation, Request, Rule, applies, beats, converted, expected, is_winner, winner_is_used,
+  Request, Rule, RuleKind, applies, beats, converted, expected, is_winner, winner_is_used,
 }
 
 // A rule's id is its position in `rules`.
@@ -35,7 +35,7 @@ pub fn RuleIndex.new(take rules: List<Rule>) -> RuleIndex {
   RuleIndex { rules, ids }
 }
 
-pub fn RuleIndex.convert(self, operation: Operation, text: Str, language: Language) -> Text {
+pub fn RuleIndex.convert(self, operation: RuleKind, text: Str, language: Language) -> Text {
   claim result.bytes == expected(@rules, operation, text, language)
 
   var context = Context(text), output = ""
@@ -71,7 +71,7 @@ fn RuleIndex.ids_for(self, char: Char) -> [Size] {
 // Returns the id of the rule to use at this position, or none if no rule applies.
 fn RuleIndex.winner(
   self,
-  operation: Operation,
+  operation: RuleKind,
   language: Language,
   edit context: Context,
   at: Size,

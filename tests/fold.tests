@@ -72,3 +72,10 @@ test "a fold may produce a character that folds, if the result as a whole is sta
   cases = CaseTable([Rule.fold('a', ""), Rule.fold('ẞ', "ẞa")])
   expect cases.fold(each("ẞ", "ẞa")) == "ẞa"
 }
+
+test "titlecase rules don't make folding unstable, or change a comparison" {
+  before_b = [Condition.followed_by(CharSet.of("b"))]
+  cases = CaseTable([Rule.fold('A', "a"), Rule.title('a', "b"), Rule.title('A', "").when(before_b)])
+  expect cases.equals_ignoring_case("Ab", "ab")
+  expect not cases.equals_ignoring_case("a", "b")
+}

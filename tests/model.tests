@@ -1,7 +1,7 @@
 // Compares the package with a slow model, on generated tables. There are only four characters and
 // four languages, so that rules often compete.
 
-import lettercase { CaseTable, CharSet, Condition, Language, Operation, Rule, Side }
+import lettercase { CaseTable, CharSet, Condition, Language, Operation, Rule, RuleKind, Side }
 
 type Letter = a | b | c | d
 
@@ -15,7 +15,7 @@ table Dialect | tag: Str {
 type Look { side: Side, wanted: [Letter; 2], skipping: [Letter; 2], is_negated: Bool }
 
 type Entry {
-  operation: Operation,
+  operation: RuleKind,
   from: Letter,
   to: [Letter?; 2],
   dialect: Dialect,
@@ -81,7 +81,7 @@ test "uppercase and lowercase match the model" (drawn: List<Entry>, text: List<L
   entries = drawn.filter(entry => entry.operation != :fold)
   cases = CaseTable(entries.map(entry => entry.rule()))
   for operation in [Operation.upper, Operation.lower] {
-    relevant = entries.filter(entry => entry.operation == operation)
+    relevant = entries.filter(entry => entry.operation == operation.rule_kind)
     for dialect in Dialect.all {
       expected = List.filled_by(text.size, at => model(relevant, dialect, text, at)).join("")
       expect cases.convert(operation, spell(text), Language(dialect.tag)) == expected

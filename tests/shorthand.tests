@@ -5,7 +5,8 @@ const before_b = Condition.followed_by(CharSet.of("b"))
 const turkish = Language("tr")
 
 test "a rule is used only for its own operation" {
-  cases = CaseTable([Rule.upper('a', "U"), Rule.lower('b', "L"), Rule.fold('c', "F")])
+  titles = "abc".char_list().map(char => Rule.title(char, "T"))
+  cases = CaseTable([Rule.upper('a', "U"), Rule.lower('b', "L"), Rule.fold('c', "F")] + titles)
   expect Operation.all.map(operation => cases.convert(operation, "abc")) == ["Ubc", "aLc", "abF"]
 }
 
