@@ -1,4 +1,4 @@
-// Uppercases, lowercases and folds text by the tables that its user supplies.
+// Uppercases, lowercases, titlecases and folds text by the tables that its user supplies.
 
 pub module
 
@@ -10,6 +10,7 @@ import ./core/condition
 import ./core/folding
 import ./core/language
 import ./core/rule
+import ./core/words
 
 // A table, and the rules that it's built from.
 pub type CaseTable = case_table.CaseTable
@@ -23,6 +24,9 @@ pub type Condition = condition.Condition
 pub type Side = condition.Side
 pub type CharSet = char_set.CharSet
 pub type CharRange = char_set.CharRange
+
+// What titlecasing takes for a word.
+pub type Words = words.Words
 
 // Failures.
 pub type InvalidLanguage = language.InvalidLanguage

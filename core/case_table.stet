@@ -4,6 +4,8 @@ import ./folding { UnstableFold }
 import ./language { Language }
 import ./rule { Operation, Rule, expected }
 import ./rule_index { RuleIndex }
+import ./titlecase
+import ./words { Words }
 
 pub type CaseTable { index: RuleIndex }
   claim folding.is_stable(@index.rules)
@@ -33,6 +35,18 @@ pub fn CaseTable.lower(self, text: Str, language: Language = Language.general())
   claim terminates
 
   @convert(:lower, text, language)
+}
+
+// Capitalizes each word's first letter and the marks directly after it, and lowercases the rest.
+pub fn CaseTable.title(
+  self,
+  text: Str,
+  words: Words,
+  language: Language = Language.general(),
+) -> Text {
+  claim terminates
+
+  titlecase.convert(@index, text, words, language)
 }
 
 // Returns a form for comparing without regard to case. It isn't meant to be displayed.

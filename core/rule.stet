@@ -73,18 +73,20 @@ pub spec fn Rule.is_unrestricted(self) -> Bool {
   @conditions.is_empty() and every language: Language { @language.covers(language) }
 }
 
-// A text, and what's to be done with it.
+// A text, and what's to be done with its characters. `:title` asks for them to be capitalized.
 pub spec data Request { operation: RuleKind, language: Language, chars: List<Char> }
 
+// Uppercase rules compete with titlecase ones to capitalize a character.
 pub spec fn applies(rule: Rule, request: Request, at: Int) -> Bool {
-  rule.operation == request.operation
+  (rule.operation == request.operation
+      or (rule.operation == :upper and request.operation == :title))
     and request.chars.get(at) == rule.from
     and rule.language.covers(request.language)
     and rule.conditions.all(condition => condition.holds(request.chars, at))
 }
 
-// A narrower language beats a wider one. Within a language, a rule with conditions beats one
-// without, and otherwise the later rule wins.
+// A narrower language beats a wider one. Within a language, titlecase beats uppercase, then a rule
+// with conditions beats one without, and otherwise the later rule wins.
 pub spec fn beats(rules: [Rule], id: Int, rival_id: Int) -> Bool {
   require 0 <= id < rules.size, 0 <= rival_id < rules.size
 
@@ -92,6 +94,8 @@ pub spec fn beats(rules: [Rule], id: Int, rival_id: Int) -> Bool {
   rival = rules[rival_id]
   if rule.language.specificity() != rival.language.specificity() {
     rule.language.specificity() > rival.language.specificity()
+  } else if (rule.operation == :title) != (rival.operation == :title) {
+    rule.operation == :title
   } else if rule.conditions.is_empty() != rival.conditions.is_empty() {
     rival.conditions.is_empty()
   } else {

@@ -3,7 +3,8 @@
 import ./context { Context }
 import ./language { Language }
 import ./rule {
-  Request, Rule, RuleKind, applies, beats, converted, expected, is_winner, winner_is_used,
+  Request, Rule, RuleKind, applies, beats, converted, expected, is_winner, replacement,
+  winner_is_used,
 }
 
 // A rule's id is its position in `rules`.
@@ -45,16 +46,33 @@ pub fn RuleIndex.convert(self, operation: RuleKind, text: Str, language: Languag
     // The output so far is what the definition gives for the characters so far.
     invariant output.bytes == converted(@rules, request, at)
 
-    match @winner(operation, language, edit context, at) {
-      some(id) => {
-        proof winner_is_used(@rules, id, request, at)
-        output.add(@rules[id].to)
-      }
-      none => output.push_char(context.chars[at])
-    }
+    @add_replacement(edit output, operation, language, edit context, at)
   }
 
   output
+}
+
+// Adds what the character at this position turns into.
+pub fn RuleIndex.add_replacement(
+  self,
+  edit output: Text,
+  operation: RuleKind,
+  language: Language,
+  edit context: Context,
+  at: Size,
+) {
+  require at < context.chars.size
+  spec request = Request { operation, language, chars: old context.chars }
+  claim context.chars == old context.chars
+  claim output.bytes == (old output).bytes + replacement(@rules, request, at)
+
+  match @winner(operation, language, edit context, at) {
+    some(id) => {
+      proof winner_is_used(@rules, id, request, at)
+      output.add(@rules[id].to)
+    }
+    none => output.push_char(context.chars[at])
+  }
 }
 
 // Returns the ids of a character's rules, for every operation and language.
@@ -96,7 +114,7 @@ fn RuleIndex.winner(
     }
 
     rule = @rules[id]
-    if rule.operation != operation or not rule.language.covers(language) { continue }
+    if not competes(rule.operation, operation) or not rule.language.covers(language) { continue }
     if best is some(leader) and rank(@rules, id) < rank(@rules, leader) { continue }
     if context.meets_all(rule.conditions, at) { best = id }
   }
@@ -104,10 +122,15 @@ fn RuleIndex.winner(
   best
 }
 
+fn competes(kind: RuleKind, operation: RuleKind) -> Bool {
+  kind == operation or (kind == :upper and operation == :title)
+}
+
 // Of the rules that apply to a character, the one with the highest rank is used. The language
-// counts first, then having conditions, and then being later in the list.
-fn rank(rules: [Rule], id: Size) -> (Int, Bool, Int) {
+// counts first, then being titlecase, then having conditions, and then being later in the list.
+fn rank(rules: [Rule], id: Size) -> (Int, Bool, Bool, Int) {
   require id < rules.size
 
-  (rules[id].language.specificity(), not rules[id].conditions.is_empty(), id)
+  rule = rules[id]
+  (rule.language.specificity(), rule.operation == :title, not rule.conditions.is_empty(), id)
 }

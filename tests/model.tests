@@ -1,7 +1,9 @@
 // Compares the package with a slow model, on generated tables. There are only four characters and
 // four languages, so that rules often compete.
 
-import lettercase { CaseTable, CharSet, Condition, Language, Operation, Rule, RuleKind, Side }
+import lettercase {
+  CaseTable, CharSet, Condition, Language, Operation, Rule, RuleKind, Side, Words,
+}
 
 type Letter = a | b | c | d
 
@@ -62,16 +64,23 @@ fn fallbacks(dialect: Dialect) -> List<Dialect> {
   if dialect == :swiss { [:swiss, :german, :general] } else { [dialect, :general] }
 }
 
+// Tries only the entries for exactly this dialect.
+fn model_in(entries: [Entry], dialect: Dialect, text: [Letter], at: Int) -> Text? {
+  for wants_looks in [true, false] {
+    for entry in reverse entries {
+      looks = entry.looks.filter_map(look => look)
+      is_candidate =
+        entry.from == text[at] and entry.dialect == dialect and wants_looks != looks.is_empty()
+      if is_candidate and looks.all(look => look.passes(text, at)) { return entry.output() }
+    }
+  }
+
+  none
+}
+
 fn model(entries: [Entry], dialect: Dialect, text: [Letter], at: Int) -> Text {
   for fallback in fallbacks(dialect) {
-    for wants_looks in [true, false] {
-      for entry in reverse entries {
-        looks = entry.looks.filter_map(look => look)
-        is_candidate =
-          entry.from == text[at] and entry.dialect == fallback and wants_looks != looks.is_empty()
-        if is_candidate and looks.all(look => look.passes(text, at)) { return entry.output() }
-      }
-    }
+    if model_in(entries, fallback, text, at) is some(output) { return output }
   }
 
   spell([text[at]])
@@ -86,6 +95,54 @@ test "uppercase and lowercase match the model" (drawn: List<Entry>, text: List<L
       expected = List.filled_by(text.size, at => model(relevant, dialect, text, at)).join("")
       expect cases.convert(operation, spell(text), Language(dialect.tag)) == expected
     }
+  }
+}
+
+fn model_capital(entries: [Entry], dialect: Dialect, text: [Letter], at: Int) -> Text {
+  for fallback in fallbacks(dialect) {
+    for kind in [RuleKind.title, RuleKind.upper] {
+      relevant = entries.filter(entry => entry.operation == kind)
+      if model_in(relevant, fallback, text, at) is some(output) { return output }
+    }
+  }
+
+  spell([text[at]])
+}
+
+type Spelling { letters: [Letter; 3], mark: Letter? }
+
+fn Spelling.words(self) -> Words {
+  Words(CharSet.of(spell(@letters)), CharSet.of(spell([@mark].filter_map(mark => mark))))
+}
+
+fn Spelling.is_letter(self, letter: Letter?) -> Bool {
+  letter is some(found) and @letters.has(found) and found != @mark
+}
+
+fn Spelling.begins_word(self, text: [Letter], at: Int) -> Bool {
+  @is_letter(text[at]) and not @is_letter(text[..at].filter(letter => letter != @mark).last())
+}
+
+// Lowercases the whole text, and then writes over each start.
+fn model_title(entries: [Entry], spelling: Spelling, dialect: Dialect, text: [Letter]) -> Text {
+  lowers = entries.filter(entry => entry.operation == :lower)
+  var pieces = List.filled_by(text.size, at => model(lowers, dialect, text, at))
+  for first in 0..text.size {
+    if not spelling.begins_word(text, first) { continue }
+    var end = first + 1
+    while end < text.size and text[end] == spelling.mark { end += 1 }
+    for at in first..end { pieces[at] = model_capital(entries, dialect, text, at) }
+  }
+
+  pieces.join("")
+}
+
+test "titlecase matches the model" (drawn: List<Entry>, spelling: Spelling, text: List<Letter>) {
+  entries = drawn.filter(entry => entry.operation != :fold)
+  cases = CaseTable(entries.map(entry => entry.rule()))
+  for dialect in Dialect.all {
+    expect cases.title(spell(text), spelling.words(), Language(dialect.tag))
+      == model_title(entries, spelling, dialect, text)
   }
 }
 
