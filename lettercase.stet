@@ -10,6 +10,7 @@ import ./core/condition
 import ./core/folding
 import ./core/language
 import ./core/rule
+import ./core/titlecase
 import ./core/words
 
 // A table, and the rules that it's built from.
@@ -25,8 +26,9 @@ pub type Side = condition.Side
 pub type CharSet = char_set.CharSet
 pub type CharRange = char_set.CharRange
 
-// What titlecasing takes for a word.
+// What titlecasing takes for a word, and how much of a text it changes.
 pub type Words = words.Words
+pub type TitleOptions = titlecase.TitleOptions
 
 // Failures.
 pub type InvalidLanguage = language.InvalidLanguage

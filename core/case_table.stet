@@ -4,7 +4,7 @@ import ./folding { UnstableFold }
 import ./language { Language }
 import ./rule { Operation, Rule, expected }
 import ./rule_index { RuleIndex }
-import ./titlecase
+import ./titlecase { TitleOptions }
 import ./words { Words }
 
 pub type CaseTable { index: RuleIndex }
@@ -43,10 +43,11 @@ pub fn CaseTable.title(
   text: Str,
   words: Words,
   language: Language = Language.general(),
+  options: TitleOptions = TitleOptions {},
 ) -> Text {
   claim terminates
 
-  titlecase.convert(@index, text, words, language)
+  titlecase.convert(@index, text, words, language, options)
 }
 
 // Returns a form for comparing without regard to case. It isn't meant to be displayed.

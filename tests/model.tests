@@ -2,7 +2,7 @@
 // four languages, so that rules often compete.
 
 import lettercase {
-  CaseTable, CharSet, Condition, Language, Operation, Rule, RuleKind, Side, Words,
+  CaseTable, CharSet, Condition, Language, Operation, Rule, RuleKind, Side, TitleOptions, Words,
 }
 
 type Letter = a | b | c | d
@@ -123,15 +123,23 @@ fn Spelling.begins_word(self, text: [Letter], at: Int) -> Bool {
   @is_letter(text[at]) and not @is_letter(text[..at].filter(letter => letter != @mark).last())
 }
 
-// Lowercases the whole text, and then writes over each start.
-fn model_title(entries: [Entry], spelling: Spelling, dialect: Dialect, text: [Letter]) -> Text {
+// Lowercases or keeps the whole text, and then writes over each start.
+fn model_title(
+  entries: [Entry],
+  spelling: Spelling,
+  options: TitleOptions,
+  dialect: Dialect,
+  text: [Letter],
+) -> Text {
   lowers = entries.filter(entry => entry.operation == :lower)
-  var pieces = List.filled_by(text.size, at => model(lowers, dialect, text, at))
+  lowered = List.filled_by(text.size, at => model(lowers, dialect, text, at))
+  var pieces = if options.keep_rest { text.map(letter => spell([letter])) } else { lowered }
   for first in 0..text.size {
     if not spelling.begins_word(text, first) { continue }
     var end = first + 1
     while end < text.size and text[end] == spelling.mark { end += 1 }
     for at in first..end { pieces[at] = model_capital(entries, dialect, text, at) }
+    if options.first_word_only { break }
   }
 
   pieces.join("")
@@ -140,9 +148,10 @@ fn model_title(entries: [Entry], spelling: Spelling, dialect: Dialect, text: [Le
 test "titlecase matches the model" (drawn: List<Entry>, spelling: Spelling, text: List<Letter>) {
   entries = drawn.filter(entry => entry.operation != :fold)
   cases = CaseTable(entries.map(entry => entry.rule()))
+  options = TitleOptions { first_word_only: each(false, true), keep_rest: each(false, true) }
   for dialect in Dialect.all {
-    expect cases.title(spell(text), spelling.words(), Language(dialect.tag))
-      == model_title(entries, spelling, dialect, text)
+    expect cases.title(spell(text), spelling.words(), Language(dialect.tag), options)
+      == model_title(entries, spelling, options, dialect, text)
   }
 }
 

@@ -1,6 +1,6 @@
 // Titlecases by tables that are written by hand.
 
-import lettercase { CaseTable, CharSet, Condition, Language, Rule, Words }
+import lettercase { CaseTable, CharSet, Condition, Language, Rule, TitleOptions, Words }
 
 const accent = "\u{301}"
 const words = Words(CharSet.of("abijABIJ"), CharSet.of("'{accent}"))
@@ -54,8 +54,23 @@ test "a character that's both a letter and a mark is a mark" {
   expect sample().title("Bab aBa", Words(CharSet.of("abB"), CharSet.of("B"))) == "bAb ABa"
 }
 
-test "characters with no mapping pass through" (text: Text) {
-  expect CaseTable([]).title(text, words) == text
+test "the two options work alone and together" {
+  (options, expected) = each(
+    (TitleOptions {}, "-'Ab Ab Ba"),
+    (TitleOptions { first_word_only: true }, "-'Ab ab ba"),
+    (TitleOptions { keep_rest: true }, "-'AB AB Ba"),
+    (TitleOptions { first_word_only: true, keep_rest: true }, "-'AB AB ba"),
+  )
+  expect sample().title("-'aB AB ba", words, options: options) == expected
+}
+
+test "a first word counts even if capitalizing deletes its start" {
+  options = TitleOptions { first_word_only: true }
+  expect sample([Rule.title('a', "")]).title("a b", words, options: options) == " b"
+}
+
+test "characters with no mapping pass through" (text: Text, options: TitleOptions) {
+  expect CaseTable([]).title(text, words, options: options) == text
 }
 
 test "long runs of marks don't take quadratic time" {
