@@ -28,6 +28,7 @@ pub type CharRange = char_set.CharRange
 
 // What titlecasing takes for a word, and how much of a text it changes.
 pub type Words = words.Words
+pub type Pair = words.Pair
 pub type TitleOptions = titlecase.TitleOptions
 
 // Failures.

@@ -37,7 +37,8 @@ pub fn CaseTable.lower(self, text: Str, language: Language = Language.general())
   @convert(:lower, text, language)
 }
 
-// Capitalizes each word's first letter and the marks directly after it, and lowercases the rest.
+// Capitalizes each word's start, and lowercases the rest. A start is the first letter, or a pair
+// that `words` names, and the marks directly after it.
 pub fn CaseTable.title(
   self,
   text: Str,

@@ -26,7 +26,8 @@ pub fn convert(
     if not words.marks.has(char) {
       is_letter = words.letters.has(char)
       if is_letter and not follows_letter and (start_end == 0 or not options.first_word_only) {
-        start_end = skip_marks(words, context.chars, at + 1)
+        letter_count = if begins_pair(index, words, language, edit context, at) { 2 } else { 1 }
+        start_end = skip_marks(words, context.chars, at + letter_count)
       }
 
       follows_letter = is_letter
@@ -42,6 +43,26 @@ pub fn convert(
   }
 
   output
+}
+
+// Says whether the letter at this position and a letter directly after it lowercase to a pair.
+fn begins_pair(
+  index: RuleIndex,
+  words: Words,
+  language: Language,
+  edit context: Context,
+  at: Size,
+) -> Bool {
+  require at < context.chars.size
+
+  // Most languages have no pairs, so this saves lowercasing each start.
+  if not words.pairs.any(pair => pair.language.covers(language)) { return false }
+  if not (context.chars.get(at + 1) is some(next) and words.is_letter(next)) { return false }
+
+  var lowercase = ""
+  index.add_replacement(edit lowercase, :lower, language, edit context, at)
+  index.add_replacement(edit lowercase, :lower, language, edit context, at + 1)
+  words.pairs.any(pair => pair.language.covers(language) and pair.lowercase == lowercase)
 }
 
 // Returns the first position from this one on that doesn't hold a mark.

@@ -109,10 +109,23 @@ fn model_capital(entries: [Entry], dialect: Dialect, text: [Letter], at: Int) ->
   spell([text[at]])
 }
 
-type Spelling { letters: [Letter; 3], mark: Letter? }
+type Spelling { letters: [Letter; 3], mark: Letter?, pairs: List<Pair> }
+type Pair { first: Letter, second: Letter, dialect: Dialect }
 
 fn Spelling.words(self) -> Words {
-  Words(CharSet.of(spell(@letters)), CharSet.of(spell([@mark].filter_map(mark => mark))))
+  var words =
+    Words(CharSet.of(spell(@letters)), CharSet.of(spell([@mark].filter_map(mark => mark))))
+  for pair in @pairs {
+    words = words.with_pair(glyph(pair.first), glyph(pair.second), Language(pair.dialect.tag))
+  }
+
+  words
+}
+
+fn Spelling.has_pair(self, dialect: Dialect, lowercase: Str) -> Bool {
+  @pairs.any(
+    pair => fallbacks(dialect).has(pair.dialect) and spell([pair.first, pair.second]) == lowercase
+  )
 }
 
 fn Spelling.is_letter(self, letter: Letter?) -> Bool {
@@ -133,10 +146,15 @@ fn model_title(
 ) -> Text {
   lowers = entries.filter(entry => entry.operation == :lower)
   lowered = List.filled_by(text.size, at => model(lowers, dialect, text, at))
-  var pieces = if options.keep_rest { text.map(letter => spell([letter])) } else { lowered }
+  var pieces = if options.keep_rest { text.map(letter => spell([letter])) } else { copy lowered }
   for first in 0..text.size {
     if not spelling.begins_word(text, first) { continue }
     var end = first + 1
+    if spelling.is_letter(text.get(end))
+        and spelling.has_pair(dialect, lowered[first] + lowered[end]) {
+      end += 1
+    }
+
     while end < text.size and text[end] == spelling.mark { end += 1 }
     for at in first..end { pieces[at] = model_capital(entries, dialect, text, at) }
     if options.first_word_only { break }

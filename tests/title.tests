@@ -4,6 +4,8 @@ import lettercase { CaseTable, CharSet, Condition, Language, Rule, TitleOptions,
 
 const accent = "\u{301}"
 const words = Words(CharSet.of("abijABIJ"), CharSet.of("'{accent}"))
+const dutch = Language("nl")
+const with_ij = words.with_pair('i', 'j', dutch)
 
 fn sample(extra: [Rule] = []) -> CaseTable {
   var rules = List<Rule>()
@@ -69,6 +71,40 @@ test "a first word counts even if capitalizing deletes its start" {
   expect sample([Rule.title('a', "")]).title("a b", words, options: options) == " b"
 }
 
+test "a pair is capitalized together, in either case, and only where it begins a word" {
+  expect sample().title("ijb IJB iJ Ij bij i'j i j ji iij i", with_ij, dutch)
+    == "IJb IJb IJ IJ Bij I'j I J Ji Iij I"
+}
+
+test "a pair reaches narrower tags, and no others" {
+  several = with_ij.with_pair('a', 'b', Language("nl-BE")).with_pair('b', 'a', Language("de"))
+  expect sample().title("ij ab ba", several, Language("nl-BE")) == "IJ AB Ba"
+  expect sample().title("ij ab ba", several, dutch) == "IJ Ab Ba"
+  expect sample().title("ij ab ba", several, Language("de")) == "Ij Ab BA"
+  expect sample().title("ij ab ba", several, Language(each("", "nld", "en-NL"))) == "Ij Ab Ba"
+}
+
+test "a pair's start takes in the marks after it" {
+  cases = sample([Rule.upper('\'', "U"), Rule.lower('\'', "L")])
+  expect cases.title("ij''a' i'j'", with_ij, dutch) == "IJUUaL IUjL"
+}
+
+test "a pair is found by the language's lowercase rules, whose conditions see the whole text" {
+  before_a = [Condition.followed_by(CharSet.of("a"))]
+  cases = sample([Rule.lower('B', "j").only_in(dutch).when(before_a)])
+  expect cases.title("iBa iBb", with_ij, dutch) == "IBa Ibb"
+}
+
+test "the second of a pair has to be a letter" {
+  only_i = Words(CharSet.of("i"), CharSet.of("")).with_pair('i', 'j', dutch)
+  expect sample().title("ij", only_i, dutch) == "Ij"
+}
+
+test "pairs work with both options" {
+  options = TitleOptions { first_word_only: true, keep_rest: true }
+  expect sample().title("IjB ijB", with_ij, dutch, options) == "IJB ijB"
+}
+
 test "characters with no mapping pass through" (text: Text, options: TitleOptions) {
   expect CaseTable([]).title(text, words, options: options) == text
 }
@@ -80,9 +116,10 @@ test "long runs of marks don't take quadratic time" {
     Rule.lower('\u{301}', "L").when([inside_word]),
   ])
   (run, size) = (accent.repeat(100_000), 100_000)
-  expect cases.title("{run}a{run}B{run}", words) == "{"L".repeat(size)}A{"T".repeat(size)}b{run}"
+  expect cases.title("{run}ij{run}B{run}", with_ij, dutch)
+    == "{"L".repeat(size)}IJ{"T".repeat(size)}b{run}"
 }
 
 test "many short words don't take quadratic time" {
-  expect sample().title("i'B ".repeat(100_000), words) == "I'b ".repeat(100_000)
+  expect sample().title("i'B ij ".repeat(50_000), with_ij, dutch) == "I'b IJ ".repeat(50_000)
 }
