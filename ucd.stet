@@ -24,14 +24,17 @@ pub data Files {
 const combining_class_column = 3
 const upper_column = 12
 const lower_column = 13
+const title_column = 14
 
 // Canonical combining classes.
 const base_class: u8 = 0
 const above_class: u8 = 230
 
+const iota_subscript = '\u{345}'
+
 const turkic_languages: List<Language> = [Language("tr"), Language("az")]
 
-// Reads the rules for uppercase, lowercase and folding. Titlecase mappings are ignored.
+// Reads the rules for uppercase, lowercase, titlecase and folding.
 pub fn rules(files: Files) -> List<Rule> fails InvalidLine {
   claim terminates
 
@@ -48,7 +51,7 @@ pub fn rules(files: Files) -> List<Rule> fails InvalidLine {
   // A special mapping overrides a simple one by coming later.
   simple = simple_rules(characters)
   special = special_casing.rules(files.special_casing, properties)
-  simple + special + fold_rules(files.case_folding)
+  keep_iota_subscript(simple + special) + fold_rules(files.case_folding)
 }
 
 // Reads the contents of CaseFolding.txt as full folding, in which ß becomes ss.
@@ -78,11 +81,30 @@ fn simple_rules(characters: [Record]) -> List<Rule> {
   for record in characters {
     upper = record.sequence(upper_column)
     lower = record.sequence(lower_column)
+    title = simple_title(record, upper)
     if not upper.is_empty() { found.push(Rule.upper(record.char(0), upper)) }
     if not lower.is_empty() { found.push(Rule.lower(record.char(0), lower)) }
+    if not title.is_empty() { found.push(Rule.title(record.char(0), title)) }
   }
 
   found
+}
+
+// This is the last column, so in a file with no last line break, an empty one may have been cut
+// off. That's refused if an uppercase mapping would take its place. Otherwise it could only lose a
+// rule, as any excerpt does.
+fn simple_title(record: Record, upper: Str) -> Text {
+  if upper.is_empty() and record.possibly_cut_field(title_column).is_empty() { return "" }
+  record.sequence(title_column)
+}
+
+// The files capitalize a separate iota subscript as a full iota, which would put a second capital
+// in a word's start. So each of its uppercase rules is overridden by a titlecase rule that keeps
+// it.
+fn keep_iota_subscript(take mappings: List<Rule>) -> List<Rule> {
+  mappings.retain(rule => not (rule.from == iota_subscript and rule.operation == :title))
+  uppers = mappings.filter(rule => rule.from == iota_subscript and rule.operation == :upper)
+  mappings + uppers.map(rule => Rule { ..rule, operation: :title, to: "{iota_subscript}" })
 }
 
 fn with_property(lines: [Record], name: Str) -> CharSet {

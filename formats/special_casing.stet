@@ -21,6 +21,7 @@ type NamedContext = final_sigma | after_soft_dotted | more_above | before_dot | 
 type ContextTest { context: NamedContext, is_negated: Bool }
 
 const lower_column = 1
+const title_column = 2
 const upper_column = 3
 const conditions_column = 4
 
@@ -38,10 +39,12 @@ fn line_rules(record: Record, properties: Properties) -> List<Rule> {
     fail record.error(:too_few_fields)
   }
 
+  title = record.sequence(title_column)
   (language, tests) = parse_conditions(record)
   var found: List<Rule> = [
     Rule.lower(from, lower).only_in(language),
     Rule.upper(from, upper).only_in(language),
+    Rule.title(from, title).only_in(language),
   ]
   for ContextTest { context, is_negated } in tests {
     if properties.missing_for(context) is some(name) { fail record.error(:missing_property(name)) }

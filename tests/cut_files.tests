@@ -8,6 +8,7 @@ const unicode_data = """
   0307;COMBINING DOT ABOVE;Mn;230;NSM;;;;;N;NON-SPACING DOT ABOVE;;;;
   0041;LATIN CAPITAL LETTER A;Lu;0;L;;;;;N;;;;0061;
   0061;LATIN SMALL LETTER A;Ll;0;L;;;;;N;;;0041;;0041
+  10428;DESERET SMALL LETTER LONG I;Ll;0;L;;;;;N;;;10400;;10400
   10400;DESERET CAPITAL LETTER LONG I;Lu;0;L;;;;;N;;;;10428;
   """
 
@@ -43,6 +44,24 @@ test "a Turkish line that's cut before its language doesn't become a general rul
 test "a mapping that's cut in two is refused" {
   cut = each("00DF; F; 0073", "0041; C; 006")
   expect ucd.fold_rules(cut) fails ucd.InvalidLine { line: 1, problem: :cut_short, .. }
+}
+
+test "a line that stops in its titlecase mapping is refused, so uppercase never takes its place" {
+  line = "10D0;GEORGIAN LETTER AN;Ll;0;L;;;;;N;;;1C90;;{each("", " ", "10", "10D0")}"
+  expect ucd.rules(ucd.Files { ..whole, unicode_data: line }) fails ucd.InvalidLine {
+    line: 1,
+    problem: :cut_short,
+    ..,
+  }
+}
+
+test "a titlecase mapping that's cut in two is refused, even with no uppercase one" {
+  line = "01C4;LATIN CAPITAL LETTER DZ WITH CARON;Lu;0;L;;;;;N;;;;01C6;01C"
+  expect ucd.rules(ucd.Files { ..whole, unicode_data: line }) fails ucd.InvalidLine {
+    line: 1,
+    problem: :cut_short,
+    ..,
+  }
 }
 
 fn cuts(contents: Str) -> List<Text> {

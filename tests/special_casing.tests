@@ -1,4 +1,4 @@
-import lettercase { CaseTable, Language }
+import lettercase { CaseTable, CharSet, Language, Rule, Words }
 import lettercase/ucd
 
 const unicode_data = """
@@ -150,4 +150,62 @@ test "a line that stops before its uppercase mapping is refused" {
 test "a line's last semicolon is needed only after an empty mapping" {
   expect CaseTable(ucd.rules(files("00DF; 00DF; 0053 0073; 0053 0053\n"))).upper("ß") == "SS"
   expect CaseTable(ucd.rules(files("00DF; 00DF; 0053 0073; ;\n"))).upper("ß") == ""
+}
+
+const latin = Words(CharSet.of("Iißǆ"), CharSet.range('\u{300}', '\u{36f}'))
+
+fn with_lines(simple: Str, special: Str = standard_lines) -> List<Rule> {
+  ucd.rules(ucd.Files { ..files(special), unicode_data: "{unicode_data}\n{simple}\n" })
+}
+
+test "titlecase mappings are read with their languages and contexts" {
+  expect standard.title("ß iI", latin) == "Ss Ii"
+  expect standard.title("ß iI", latin, Language("tr")) == "Ss İı"
+  expect standard.title("i\u{307} I\u{307}", latin, Language("lt")) == "I I\u{307}"
+
+  cases = CaseTable(ucd.rules(files("0069; 0069; 0054; 0055; az More_Above;\n")))
+  expect cases.title("i\u{301} i", latin, Language("az")) == "T\u{301} I"
+  expect cases.title("i\u{301} i", latin) == "I\u{301} I"
+}
+
+test "a simple titlecase mapping beats uppercase, and an empty one leaves it to apply" {
+  (title, expected) = each(("01C5", "ǅ"), ("01C6", "ǆ"), ("", "Ǆ"))
+  cases = CaseTable(with_lines("01C6;;Ll;0;L;;;;;N;;;01C4;;{title}"))
+  expect cases.title("ǆ", latin) == expected
+  expect cases.upper("ǆ") == "Ǆ"
+}
+
+test "a special titlecase mapping beats a simple one, even if it repeats its uppercase one" {
+  cases = CaseTable(with_lines("01C6;;Ll;0;L;;;;;N;;;01C4;;01C5", "01C6; 01C6; 0055; 0055;\n"))
+  expect cases.title("ǆ", latin) == "U"
+}
+
+test "a general correction to uppercase doesn't beat a titlecase mapping" {
+  expect CaseTable(with_lines("") + [Rule.upper('i', "İ")]).title("i", latin) == "I"
+}
+
+test "a separate iota subscript stays in a start, whichever line maps it" {
+  (simple, special) = each(
+    ("0345;;Mn;240;NSM;;;;;N;;;0399;;0399", ""),
+    ("0345;;Mn;240;NSM;;;;;N;;;0399;;", ""),
+    ("", "0345; 0345; 0399; 0399;\n"),
+    ("", "0345; 0345; 0399; 0399; el Not_More_Above;\n"),
+  )
+  cases = CaseTable(with_lines(simple, special))
+  expect cases.title("i\u{345}", latin, Language("el")) == "I\u{345}"
+  expect cases.upper("i\u{345}", Language("el")) == "I\u{399}"
+}
+
+test "a damaged titlecase mapping is refused" {
+  code = each("00G5", "D800", "110000")
+  expect error_in(files("00DF; 00DF; 0053 {code}; 0053 0053;\n"))
+    == "SpecialCasing.txt:1: can't read \"{code}\""
+  expect error_in(ucd.Files { ..files(), unicode_data: "01C4;;Lu;0;L;;;;;N;;;;01C6;{code}\n" })
+    == "UnicodeData.txt:1: can't read \"{code}\""
+}
+
+test "a line with no titlecase column is refused" {
+  line = "0041;;Lu;0;L;;;;;N;;;{each("0041;", ";0061")}\n"
+  expect error_in(ucd.Files { ..files(), unicode_data: line })
+    == "UnicodeData.txt:1: the line has too few fields"
 }
