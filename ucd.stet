@@ -6,10 +6,19 @@ must not panic
 
 import ./formats/records { Record }
 import ./formats/special_casing { Properties }
-import ./lettercase { CharSet, Language, Rule }
+import ./lettercase { CharSet, Language, Rule, Words }
 
 pub type InvalidLine = records.InvalidLine
 pub type Problem = records.Problem
+
+// DerivedCoreProperties.txt gives this property to no character.
+pub data MissingProperty { name: Text }
+
+MissingProperty is Shown {
+  fn text(self) -> Text {
+    "titlecasing needs {@name}, which the files give to no character"
+  }
+}
 
 // The contents of five files from one version of the database. Excerpts will do.
 pub data Files {
@@ -21,6 +30,7 @@ pub data Files {
 }
 
 // Columns of UnicodeData.txt.
+const category_column = 2
 const combining_class_column = 3
 const upper_column = 12
 const lower_column = 13
@@ -52,6 +62,18 @@ pub fn rules(files: Files) -> List<Rule> fails InvalidLine {
   simple = simple_rules(characters)
   special = special_casing.rules(files.special_casing, properties)
   keep_iota_subscript(simple + special) + fold_rules(files.case_folding)
+}
+
+// Reads what titlecasing takes for a word. The letters are the cased characters and the decimal
+// digits, and the marks are the case-ignorable characters. There are no pairs.
+pub fn words(files: Files) -> Words fails InvalidLine | MissingProperty {
+  claim terminates
+
+  characters = records.parse("UnicodeData.txt", files.unicode_data)
+  derived = records.parse("DerivedCoreProperties.txt", files.derived_core_properties)
+  digits = characters.filter(record => record.field(category_column) == "Nd")
+  letters = with_needed_property(derived, "Cased").union(characters_of(digits))
+  Words(letters, with_needed_property(derived, "Case_Ignorable"))
 }
 
 // Reads the contents of CaseFolding.txt as full folding, in which ß becomes ss.
@@ -109,13 +131,22 @@ fn keep_iota_subscript(take mappings: List<Rule>) -> List<Rule> {
 
 fn with_property(lines: [Record], name: Str) -> CharSet {
   // A name that was cut short only leaves its line out.
-  wanted = lines.filter(record => record.possibly_cut_field(1) == name)
-  CharSet.of_ranges(wanted.map(record => record.range(0)))
+  characters_of(lines.filter(record => record.possibly_cut_field(1) == name))
+}
+
+// An empty property usually means that the wrong file was passed, and would give wrong answers.
+fn with_needed_property(lines: [Record], name: Str) -> CharSet {
+  found = with_property(lines, name)
+  if found.is_empty() { fail MissingProperty { name } }
+  found
 }
 
 fn with_class(characters: [Record], is_wanted: fn(u8) -> Bool) -> CharSet {
-  wanted = characters.filter(record => is_wanted(combining_class(record)))
-  CharSet.of_ranges(wanted.map(record => record.range(0)))
+  characters_of(characters.filter(record => is_wanted(combining_class(record))))
+}
+
+fn characters_of(lines: [Record]) -> CharSet {
+  CharSet.of_ranges(lines.map(record => record.range(0)))
 }
 
 fn combining_class(record: Record) -> u8 {
