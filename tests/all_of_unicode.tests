@@ -1,7 +1,7 @@
 // Writes full-sized Unicode files from the `unicode` library, reads them back, and compares the
 // resulting table with that library's own conversions.
 
-import lettercase { CaseTable }
+import lettercase { CaseTable, Words }
 import unicode
 import lettercase/ucd
 
@@ -19,7 +19,8 @@ fn chars_with(property: Str) -> List<Char> {
 
 fn hex(text: Str) -> Text { text.char_list().map(char => Int(char).hex(4)).join(" ") }
 
-fn full_table() -> CaseTable {
+// The library has only simple titlecase mappings, so the special lines repeat those.
+fn full_table() -> (CaseTable, Words) {
   var unicode_data = "", case_folding = "", derived_core_properties = ""
   var special_casing = "03A3; 03C2; 03A3; 03A3; Final_Sigma;\n"
   for char in chars_with("Cased") {
@@ -27,15 +28,18 @@ fn full_table() -> CaseTable {
     code = hex(text)
     simple_upper = hex("{unicode.upper_char(char)}")
     simple_lower = hex("{unicode.lower_char(char)}")
-    unicode_data.add("{code};;;0;;;;;;;;;{simple_upper};{simple_lower};\n")
+    title = hex("{unicode.title_char(char)}")
+    unicode_data.add("{code};;;0;;;;;;;;;{simple_upper};{simple_lower};{title}\n")
     case_folding.add("{code}; F; {hex(unicode.fold_full(text))};\n")
 
     upper = hex(unicode.upper(text))
     lower = hex(unicode.lower(text))
     if upper != simple_upper or lower != simple_lower {
-      special_casing.add("{code}; {lower}; ; {upper};\n")
+      special_casing.add("{code}; {lower}; {title}; {upper};\n")
     }
   }
+
+  for char in chars_with("Nd") { unicode_data.add("{hex("{char}")};;Nd;0;;;;;;;;;;;\n") }
 
   for property in ["Cased", "Case_Ignorable"] {
     for char in chars_with(property) {
@@ -51,15 +55,32 @@ fn full_table() -> CaseTable {
     prop_list: "",
   }
 
-  CaseTable(ucd.rules(files))
+  (CaseTable(ucd.rules(files)), ucd.words(files))
 }
 
 test "every letter and mark converts as the library says, on each side of a sigma" {
-  cases = full_table()
+  (cases, _) = full_table()
   for char in chars_with("Cased") + chars_with("Case_Ignorable") + chars_with("P") {
     text = "{char}Σ Α{char}Σ ΑΣ{char} ΑΣ{char}Α"
     expect cases.upper(text) == unicode.upper(text)
     expect cases.lower(text) == unicode.lower(text)
     expect cases.fold(text) == unicode.fold_full(text)
+  }
+}
+
+test "every letter, digit, mark and punctuation mark has its place in a titlecased word" {
+  (cases, words) = full_table()
+  marks = Set.of(chars_with("Case_Ignorable"))
+  for letter in (chars_with("Cased") + chars_with("Nd")).filter(char => not marks.has(char)) {
+    rest = unicode.lower("A{letter}A")
+    expect cases.title("{letter}A{letter}A", words) == "{unicode.title_char(letter)}{rest}"
+  }
+
+  for mark in marks {
+    expect cases.title("{mark}a{mark}B", words) == "{mark}A{mark}b"
+  }
+
+  for other in chars_with("P").filter(char => not marks.has(char)) {
+    expect cases.title("a{other}b", words) == "A{other}B"
   }
 }
