@@ -4,24 +4,32 @@ import io
 import lettercase { CaseTable, Language, Operation }
 import lettercase/ucd
 
-fn load(folder: Path) -> CaseTable {
-  CaseTable(ucd.rules(ucd.Files {
+// With no operation, the text is titlecased.
+fn convert(folder: Path, operation: Operation?, text: Str, language: Language) -> Text {
+  files = ucd.Files {
     unicode_data: io.read_text("{folder}/UnicodeData.txt"),
     special_casing: io.read_text("{folder}/SpecialCasing.txt"),
     case_folding: io.read_text("{folder}/CaseFolding.txt"),
     derived_core_properties: io.read_text("{folder}/DerivedCoreProperties.txt"),
     prop_list: io.read_text("{folder}/PropList.txt"),
-  }))
+  }
+
+  cases = CaseTable(ucd.rules(files))
+  match operation {
+    some(plain) => cases.convert(plain, text, language)
+    none => cases.title(text, ucd.words(files).with_pair('i', 'j', Language("nl")), language)
+  }
 }
 
 fn usage() -> u8 {
-  Log.line("usage: convert UCD_FOLDER upper|lower|fold LANGUAGE FILE")
+  Log.line("usage: convert UCD_FOLDER upper|lower|fold|title LANGUAGE FILE")
   2
 }
 
 fn main() -> u8 {
   [folder, operation_name, tag, file] = Env.args() else return usage()
-  operation = Operation.from_name(operation_name) else return usage()
-  io.write_stdout(load("{folder}").convert(operation, io.read_text("{file}"), Language(tag)))
+  operation = Operation.from_name(operation_name)
+  if operation is none and operation_name != "title" { return usage() }
+  io.write_stdout(convert("{folder}", operation, io.read_text("{file}"), Language(tag)))
   0
 }

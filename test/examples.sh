@@ -22,3 +22,5 @@ converts() {
 
 converts lower tr "DİYARBAKIR ΣΣ" "diyarbakır σς"
 converts fold "" "I ΣΣ" "i σσ"
+converts title tr "iYARBAKIR ΣΣ" "İyarbakır Σς"
+converts title nl "ijK DiJK" "IJk Dijk"

@@ -2,3 +2,4 @@
 0307; 0307; ; ; lt After_Soft_Dotted;
 0130; 0069; 0130; 0130; tr;
 0049; 0131; 0049; 0049; tr Not_Before_Dot;
+0069; 0069; 0130; 0130; tr;

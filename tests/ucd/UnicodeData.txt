@@ -2,9 +2,12 @@
 0042;LATIN CAPITAL LETTER B;Lu;0;L;;;;;N;;;;0062;
 0044;LATIN CAPITAL LETTER D;Lu;0;L;;;;;N;;;;0064;
 0049;LATIN CAPITAL LETTER I;Lu;0;L;;;;;N;;;;0069;
+004A;LATIN CAPITAL LETTER J;Lu;0;L;;;;;N;;;;006A;
 004B;LATIN CAPITAL LETTER K;Lu;0;L;;;;;N;;;;006B;
 0052;LATIN CAPITAL LETTER R;Lu;0;L;;;;;N;;;;0072;
 0059;LATIN CAPITAL LETTER Y;Lu;0;L;;;;;N;;;;0079;
+0069;LATIN SMALL LETTER I;Ll;0;L;;;;;N;;;0049;;0049
+006A;LATIN SMALL LETTER J;Ll;0;L;;;;;N;;;004A;;004A
 0130;LATIN CAPITAL LETTER I WITH DOT ABOVE;Lu;0;L;0049 0307;;;;N;;;;0069;
 0307;COMBINING DOT ABOVE;Mn;230;NSM;;;;;N;;;;;
 03A3;GREEK CAPITAL LETTER SIGMA;Lu;0;L;;;;;N;;;;03C3;
