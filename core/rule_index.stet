@@ -52,8 +52,9 @@ pub fn RuleIndex.convert(self, operation: RuleKind, text: Str, language: Languag
   output
 }
 
-// Adds what the character at this position turns into.
-pub fn RuleIndex.add_replacement(
+// Adds what the character at this position turns into. Unless this and `winner` are inlined, a
+// conversion takes a third longer.
+pub inline fn RuleIndex.add_replacement(
   self,
   edit output: Text,
   operation: RuleKind,
@@ -87,7 +88,7 @@ fn RuleIndex.ids_for(self, char: Char) -> [Size] {
 }
 
 // Returns the id of the rule to use at this position, or none if no rule applies.
-fn RuleIndex.winner(
+inline fn RuleIndex.winner(
   self,
   operation: RuleKind,
   language: Language,

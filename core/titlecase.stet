@@ -18,19 +18,19 @@ pub fn convert(
   options: TitleOptions,
 ) -> Text {
   var context = Context(text), output = ""
-  var follows_letter = false
+  var is_in_word = false
   var start_end = 0  // Where the latest start ends, or 0 before the first word.
   output.reserve(text.size)
   for at in 0..context.chars.size {
     char = context.chars[at]
-    if not words.marks.has(char) {
-      is_letter = words.letters.has(char)
-      if is_letter and not follows_letter and (start_end == 0 or not options.first_word_only) {
+
+    // Marks are looked up second, since they only matter where a word would begin or end.
+    if words.letters.has(char) != is_in_word and not words.marks.has(char) {
+      is_in_word = not is_in_word
+      if is_in_word and (start_end == 0 or not options.first_word_only) {
         letter_count = if begins_pair(index, words, language, edit context, at) { 2 } else { 1 }
         start_end = skip_marks(words, context.chars, at + letter_count)
       }
-
-      follows_letter = is_letter
     }
 
     if at < start_end {
