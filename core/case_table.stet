@@ -4,6 +4,7 @@ import ./folding { UnstableFold }
 import ./language { Language }
 import ./rule { Operation, Rule, expected }
 import ./rule_index { RuleIndex }
+import ./title_spec { title_request }
 import ./titlecase { TitleOptions }
 import ./words { Words }
 
@@ -46,6 +47,7 @@ pub fn CaseTable.title(
   language: Language = Language.general(),
   options: TitleOptions = TitleOptions {},
 ) -> Text {
+  claim result.bytes == title_request(@rules(), text, words, language, options).expected()
   claim terminates
 
   titlecase.convert(@index, text, words, language, options)

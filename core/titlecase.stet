@@ -1,8 +1,11 @@
 // Capitalizes the start of each word, and lowercases the rest.
 
+part proofs/titlecase
+
 import ./context { Context }
 import ./language { Language }
 import ./rule_index { RuleIndex }
+import ./title_spec { TitleRequest, title_request }
 import ./words { Words }
 
 pub data TitleOptions {
@@ -17,11 +20,20 @@ pub fn convert(
   language: Language,
   options: TitleOptions,
 ) -> Text {
+  spec request = title_request(index.rules, text, words, language, options)
+  claim result.bytes == request.expected()
+
   var context = Context(text), output = ""
   var is_in_word = false
   var start_end = 0  // Where the latest start ends, or 0 before the first word.
   output.reserve(text.size)
   for at in 0..context.chars.size {
+    invariant output.bytes == request.titled(at)
+    invariant is_in_word == request.follows_letter(at)
+    invariant is_latest_end(request, at, start_end)
+
+    spec earlier_end = start_end
+    proof marks_keep_word_open(request, at)
     char = context.chars[at]
 
     // Marks are looked up second, since they only matter where a word would begin or end.
@@ -30,9 +42,11 @@ pub fn convert(
       if is_in_word and (start_end == 0 or not options.first_word_only) {
         letter_count = if begins_pair(index, words, language, edit context, at) { 2 } else { 1 }
         start_end = skip_marks(words, context.chars, at + letter_count)
+        prove is_end_of_start(request, at, start_end)
       }
     }
 
+    proof latest_end_advances(request, at, earlier_end, start_end)
     if at < start_end {
       index.add_replacement(edit output, :title, language, edit context, at)
     } else if options.keep_rest {
@@ -54,6 +68,17 @@ fn begins_pair(
   at: Size,
 ) -> Bool {
   require at < context.chars.size
+  claim context.chars == old context.chars
+  claim every options: TitleOptions {
+    result
+      == TitleRequest {
+        rules: index.rules,
+        words,
+        language,
+        options,
+        chars: context.chars,
+      }.begins_pair(at)
+  }
 
   // Most languages have no pairs, so this saves lowercasing each start.
   if not words.pairs.any(pair => pair.language.covers(language)) { return false }
@@ -67,6 +92,10 @@ fn begins_pair(
 
 // Returns the first position from this one on that doesn't hold a mark.
 fn skip_marks(words: Words, chars: [Char], from: Size) -> Size {
+  claim from <= result,
+    every at in from..result { at < chars.size and words.marks.includes(chars[at]) }
+  claim result >= chars.size or not words.marks.includes(chars[result])
+
   var end = from
   while end < chars.size and words.marks.has(chars[end]) { end += 1 }
   end
