@@ -1,6 +1,6 @@
 // The package's promises, as laws about its public calls. Nothing here is built.
 
-part proofs/lemmas
+part proofs/lemmas, proofs/title_lemmas
 
 import ./core/case_table { CaseTable }
 import ./core/condition { Condition }
@@ -10,6 +10,9 @@ import ./core/rule {
   Operation, Request, Rule, applies, beats, converted, expected, is_winner, replacement,
   winner_is_used,
 }
+import ./core/title_spec { TitleRequest, title_request }
+import ./core/titlecase { TitleOptions }
+import ./core/words { Words }
 
 pub proof fn folding_twice_changes_nothing(
   cases: CaseTable,
@@ -99,4 +102,79 @@ pub proof fn conditions_only_narrow_a_rule(
   at: Int,
 ) {
   claim if applies(rule.when(added), request, at) { applies(rule, request, at) }
+}
+
+// A stretch with nothing capitalized gives the very bytes that it gives when the whole text is
+// lowercased, or its own bytes if the rest is kept.
+pub proof fn rest_is_lowercased_or_kept(request: TitleRequest, from: Int, to: Int) {
+  require 0 <= from <= to <= request.chars.size,
+    every at in from..to { not request.is_capitalized(at) }
+
+  spec lower = Request { operation: :lower, language: request.language, chars: request.chars }
+  spec skipped = converted(request.rules, lower, from)
+  spec lowered = converted(request.rules, lower, to)
+  claim skipped.is_prefix_of(lowered)
+  claim request.titled(to)
+    == request.titled(from)
+      + if request.options.keep_rest {
+        encoded(request.chars[from..to])
+      } else {
+        lowered[skipped.size..]
+      }
+
+  if from < to { rest_is_lowercased_or_kept(request, from, to - 1) }
+}
+
+// No word gets a stray second capital, as it would from another language's pair.
+pub proof fn only_a_pair_capitalizes_inside_a_word(request: TitleRequest, at: Int) {
+  require request.is_letter(at), request.follows_letter(at), request.is_capitalized(at)
+  claim request.begins_word(at - 1),
+    any pair in request.words.pairs { pair.language.covers(request.language) }
+}
+
+pub proof fn unmapped_text_is_untouched_by_titlecase(
+  cases: CaseTable,
+  text: Str,
+  words: Words,
+  language: Language,
+  options: TitleOptions,
+) {
+  require every rule in cases.rules() {
+    if rule.operation != :fold and rule.language.covers(language) {
+      not text.chars.remaining().has(rule.from)
+    }
+  }
+
+  claim cases.title(text, words, language, options) == text
+
+  spec request = title_request(cases.rules(), text, words, language, options)
+  unmapped_prefix_is_unchanged(request, request.chars.size)
+  chars_encode_to_text(text)
+}
+
+pub proof fn titlecase_defaults_to_general_with_no_options(
+  cases: CaseTable,
+  text: Str,
+  words: Words,
+) {
+  spec plain = TitleOptions { first_word_only: false, keep_rest: false }
+  claim cases.title(text, words).bytes
+    == title_request(cases.rules(), text, words, Language.general(), plain).expected()
+}
+
+// Wherever titlecase rules are put in a table. Pairs aren't in one, so these calls never see them.
+pub proof fn titlecase_rules_change_nothing_else(
+  before: [Rule],
+  titles: [Rule],
+  after: [Rule],
+  operation: Operation,
+  text: Str,
+  language: Language,
+) {
+  require every rule in titles { rule.operation == :title }
+  claim expected(before + titles + after, operation.rule_kind, text, language)
+    == expected(before + after, operation.rule_kind, text, language)
+
+  spec request = Request { operation: operation.rule_kind, language, chars: text.chars.remaining() }
+  prefix_ignores_titles(before, titles, after, request, request.chars.size)
 }
