@@ -47,15 +47,6 @@ proof fn replacement_ignores_titles(
   if rules.find_where(rule => applies(rule, request, at)) is some(start) {
     spec id = best_rule(rules, start, request, at, rules.size)
     spec moved = if id < before.size { id } else { id + titles.size }
-    prove every other in 0..extended.size {
-      if applies(extended[other], request, at) { not beats(extended, other, moved) }
-    } by {
-      if applies(extended[other], request, at) {
-        spec original = if other < before.size { other } else { other - titles.size }
-        prove 0 <= original < rules.size and identical(rules[original], extended[other])
-        prove not beats(rules, original, id)
-      }
-    }
 
     winner_is_used(rules, id, request, at)
     winner_is_used(extended, moved, request, at)

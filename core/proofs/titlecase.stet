@@ -23,13 +23,6 @@ proof fn marks_keep_word_open(request: TitleRequest, at: Int) {
     == if request.is_mark(at) { request.follows_letter(at) } else { request.is_letter(at) }
 }
 
-proof fn start_ends_before_next_word(request: TitleRequest, first: Int, next: Int, at: Int) {
-  require first < next <= at, request.begins_word(first), request.begins_word(next)
-  claim not request.is_in_start(first, at)
-
-  marks_keep_word_open(request, first)
-}
-
 proof fn latest_end_advances(request: TitleRequest, at: Int, old_end: Int, end: Int) {
   require 0 <= at < request.chars.size, is_latest_end(request, at, old_end)
   require if request.begins_capitalized_word(at) {
@@ -39,14 +32,4 @@ proof fn latest_end_advances(request: TitleRequest, at: Int, old_end: Int, end: 
   }
 
   claim is_latest_end(request, at + 1, end), request.is_capitalized(at) == (at < end)
-
-  if request.begins_capitalized_word(at) {
-    prove every later in at..request.chars.size {
-      every first in 0..at {
-        not (request.begins_word(first) and request.is_in_start(first, later))
-      }
-    } by {
-      if request.begins_word(first) { start_ends_before_next_word(request, first, at, later) }
-    }
-  }
 }
