@@ -30,13 +30,6 @@ Converting includes titlecasing.
 - A Unicode file that has lost whole lines is read as an excerpt, so a download that stopped at a line's end or in a comment silently loses rules. A file whose lines end in a lone CR is read as one line.
 - A line of SpecialCasing.txt is refused if it has an unknown context, two languages, or a context whose property no character has. So is one that stops before its uppercase mapping: an empty mapping needs its closing semicolon.
 - A file that stops in a mapping, or where conditions could follow, is refused as cut short. So the last line of an excerpt should end with a comment or a line break.
-
-### Titlecase
-- Titlecasing needs the user's letters and marks. A character in both is a mark. A letter begins a word unless another letter comes before it, skipping marks.
-- A word's start is its first letter and the marks directly after it. The start is capitalized, and the rest is lowercased. There's no list of small words or special names.
-- A pair matches when a word's first letter and a letter directly after it lowercase to it, where they stand in the whole text. The start is then both letters and the marks directly after them. A pair reaches narrower tags. Only the two lowercase forms joined together are compared, so one of them may be empty.
-- In a start, titlecase and uppercase rules compete. The narrowest language wins, then titlecase, then a rule with conditions, and then the later rule. If none applies, the character stays.
-- With first word only, later words are treated like the rest. With keep the rest, whatever isn't capitalized stays as it was. Both are off by default, and they can be combined.
-- From Unicode's files, the letters are the cased characters and the decimal digits, the marks are the case-ignorable characters, and there are no pairs. Files in which no character is cased, or none is case-ignorable, are refused for this, as they are for a final sigma.
-- Unicode's simple and special titlecase mappings are read, with their languages and contexts, and damaged ones are refused. A separate iota subscript, U+0345, stays as it is in a start.
+- Unicode's simple and special titlecase mappings are read, with their languages and contexts. A damaged one is refused, and so is a line of UnicodeData.txt with no column for it.
 - An empty titlecase mapping in UnicodeData.txt leaves the uppercase one to apply. In SpecialCasing.txt it deletes the character.
+- A pair is compared with its two letters' lowercase forms joined together, as they'd be in the whole text. So one of those may be empty, and a pair that's named in capitals usually never matches.

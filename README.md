@@ -1,6 +1,6 @@
 # lettercase
 
-A Stet package that uppercases, lowercases and folds text by the tables that you supply. A rule can depend on the language and on a letter's neighbors, and can change the text's length.
+A Stet package that uppercases, lowercases, titlecases and folds text by the tables that you supply. A rule can depend on the language and on a letter's neighbors, and can change the text's length.
 
 Add it with `stet add PATH/TO/THIS/FOLDER text/lettercase`.
 
@@ -53,15 +53,59 @@ fn main() {
 
 examples/basic.stet builds whole alphabets by hand, and examples/convert.stet converts a file by Unicode's tables.
 
+## Titlecase
+`title` capitalizes the start of each word, and lowercases the rest. It has to be given `Words`, which say what the letters and the marks are. Those can come from the same five files.
+
+```stet
+import io
+import text/lettercase { CaseTable, Language, TitleOptions }
+import text/lettercase/ucd
+
+fn main() {
+  files = ucd.Files {
+    unicode_data: io.read_text("ucd/UnicodeData.txt"),
+    special_casing: io.read_text("ucd/SpecialCasing.txt"),
+    case_folding: io.read_text("ucd/CaseFolding.txt"),
+    derived_core_properties: io.read_text("ucd/DerivedCoreProperties.txt"),
+    prop_list: io.read_text("ucd/PropList.txt"),
+  }
+
+  cases = CaseTable(ucd.rules(files))
+  words = ucd.words(files).with_pair('i', 'j', Language("nl"))
+
+  Console.print(cases.title("ǆungla ﬁsh", words))  // ǅungla Fish
+  Console.print(cases.title("ijssel", words, Language("nl-BE")))  // IJssel
+  Console.print(cases.title("ijssel", words, Language("de")))  // Ijssel
+  Console.print(cases.title("tale of McDonald", words))  // Tale Of Mcdonald
+
+  sentence = TitleOptions { first_word_only: true }
+  Console.print(cases.title("the NASA years", words, options: sentence))  // The nasa years
+  heading = TitleOptions { keep_rest: true }
+  Console.print(cases.title("the NASA years", words, options: heading))  // The NASA Years
+}
+```
+
+There's no list of small words or special names, so "of" becomes "Of" and McDonald becomes Mcdonald.
+
+- **Words** come from `Words(letters, marks)`, which takes two sets. A character in both is a mark. A letter begins a word unless another letter comes before it, skipping marks.
+- **`ucd.words`** takes the cased characters and the decimal digits for letters, and the case-ignorable characters for marks. Those include `'` and `.`, so it gives Don't, E.g. and 21st. It fails with `InvalidLine`, or with `MissingProperty` if no character is cased or none is case-ignorable.
+- **A word's start** is its first letter and the marks directly after it. Conditions always see the whole text.
+- **A pair** is two letters that a language and its narrower tags capitalize together. Name it in lowercase. If a word's first letter and a letter directly after it lowercase to the pair, the start is both of them and the marks directly after. Unicode's files give no pairs.
+- **`Rule.title`** is needed only where titlecase differs from uppercase, since both kinds compete for each character of a start. Unicode's files give one for nearly every letter that has an uppercase, so a general correction to those needs both kinds. By their rules, a separate iota subscript (U+0345) stays as it is in a start.
+- **The options** are off by default, and can be combined. `first_word_only` treats later words like the rest, and `keep_rest` leaves whatever isn't capitalized as it was.
+
+`title` isn't an `Operation`, because `convert` has no words. A rule's `operation` is a `RuleKind`, which has all four cases, and `operation.rule_kind` gives an `Operation`'s.
+
 ## How rules work
 - **A rule** replaces one character with any text, even an empty one, if all of its conditions hold. Conditions see the text that was passed in.
 - **A condition** is `Condition.preceded_by(set)` or `Condition.followed_by(set)`. Pass `skipping: marks` to look past some characters, and call `.negated()` for the opposite. `Condition.ends_word(letters, marks)` asks for a letter before and none after.
 - **A set** comes from `CharSet.of("abc")`, `CharSet.range('a', 'z')`, `CharSet.of_ranges` or `union`.
 - **A language's** rules also reach its narrower tags, so `de` covers `de-CH`. A language with no rules gets the general ones, and a malformed tag fails with `InvalidLanguage`.
-- **If several rules apply,** the narrowest language wins, then a rule with conditions, and then the later rule.
+- **A tag isn't checked against any list.** So `tur` and `Turkish_Turkey.1254` silently get the general rules, and not the Turkish ones. Anything after a tag's `.` or `@` is dropped unread, so `sr_RS@latin` is `sr-RS`.
+- **If several rules apply,** the narrowest language wins, then titlecase over uppercase, then a rule with conditions, and then the later rule.
 - **Folding must be stable.** `CaseTable` fails with `UnstableFold` if a fold rule has conditions, or if folding some character twice would differ from folding it once, in any language.
 
-Text isn't normalized, so a one-character é doesn't equal an e followed by an accent. Normalize first if it should. A conversion takes time in proportion to the text and to how many rules its characters have, and four bytes of working memory for each character.
+Text isn't normalized, so a one-character é doesn't equal an e followed by an accent. Normalize first if it should. A conversion takes time in proportion to the text and to how many rules its characters have, or pairs its words are compared with, and four bytes of working memory for each character.
 
 ## What's proved
 For every table, text and language:
@@ -70,17 +114,21 @@ For every table, text and language:
 - Where a language's own rule applies, a general rule isn't used. A rule is never used for a language that it doesn't cover, and a call with no language uses the general rules.
 - `equals_ignoring_case` is true just when both texts fold alike in the given language. Their order doesn't matter, and a text equals its own fold.
 - `ends_word` ignores the marks that it's given, on both sides of the letter.
-- `Rule.upper`, `Rule.lower` and `Rule.fold` make a general rule with no conditions. `when` only adds conditions, and `only_in` only sets the language.
+- Titlecasing capitalizes just the starts described above, with any words, pairs and options. Elsewhere it gives what lowercasing the whole text gives there, or the text untouched if the rest is kept. A letter inside a word is capitalized only if it's the second, in a language that a pair covers.
+- Titlecase rules, wherever they're put in a table, don't change what it uppercases, lowercases or folds to, or how it compares. Those calls never see the pairs.
+- `Words` holds the sets and pairs that it was given.
+- `Rule.upper`, `Rule.lower`, `Rule.title` and `Rule.fold` make a general rule with no conditions. `when` only adds conditions, and `only_in` only sets the language.
 - A set has just the characters that it was built from. A condition has the side and the sets that it was given, and `negated` gives its opposite.
-- Converting, comparing, building a table, and reading a tag or Unicode's files all come to an end. No call panics, as long as there's enough memory.
+- Converting, titlecasing, comparing, building a table, and reading a tag or Unicode's files all come to an end. No call panics, as long as there's enough memory.
 
 The proofs take a table's rules as given, and don't say that they're right for any language. Of a language tag, they say only that one of plain ASCII letters is accepted and lowercased, and that an accepted tag keeps its number of subtags. They set no limit on time or memory.
 
 ## What's only tested
-- **The rules that come from Unicode's files,** including which characters count as letters and marks. The five contexts are compared with a model of the standard, on every four-character text of twelve sample characters. A table of all of Unicode is compared with the `unicode` library, in the general language. Turkish, Azerbaijani and Lithuanian have examples. Sample files are cut at every byte, and never give a rule that the whole file lacks. The tests use excerpts and generated files, and not Unicode's own downloads.
+- **The rules that come from Unicode's files,** including which characters count as letters and marks. The five contexts are compared with a model of the standard, on every four-character text of twelve sample characters. A table of all of Unicode is compared with the `unicode` library, in the general language. That library has only simple titlecase mappings, so the special ones have examples, as do Turkish, Azerbaijani and Lithuanian. Sample files are cut at every byte, and never give a rule that the whole file lacks. The tests use excerpts and generated files, and not Unicode's own downloads.
+- **That titlecase rules never get a table refused.**
 - **The rest of reading a language tag,** against a model.
 - **Speed,** on long runs of accents, on many short words, and in building tables of hundreds of languages.
 - **The wording of errors.**
-- **Use from another project.** A script adds the package to a new one and runs both programs on this page. Others run examples/, and check the examples' Greek.
+- **Use from another project.** A script adds the package to a new one and runs the programs on this page. Others run examples/, and check the examples' Greek.
 
 The tests also compare generated tables with a slow model. To check everything, run `stet prove --thorough` and `stet test --thorough --scripts`.
