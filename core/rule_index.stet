@@ -7,17 +7,22 @@ import ./rule {
   winner_is_used,
 }
 
-// A rule's id is its position in `rules`.
-pub type RuleIndex { pub readonly rules: List<Rule>, ids: Map<Char, List<Size>> }
-  claim is_index_of(@ids, @rules)
+// A rule's id is its position in `rules`. Each operation has its own index, in RuleKind's order, so
+// that none is slowed by another's rules.
+pub type RuleIndex { pub readonly rules: List<Rule>, ids: [Map<Char, List<Size>>; 4] }
+  claim every operation: RuleKind { is_index_of(@ids[Int(operation)], @rules, operation) }
 
-spec fn is_index_of(index: Map<Char, List<Size>>, rules: [Rule]) -> Bool {
+spec fn is_index_of(index: Map<Char, List<Size>>, rules: [Rule], operation: RuleKind) -> Bool {
   has_only_rules = every char, ids in index {
-    every id in ids { id < rules.size and rules[id].from == char }
+    every id in ids {
+      id < rules.size and rules[id].from == char and competes(rules[id].operation, operation)
+    }
   }
 
   has_every_rule = every id in 0..rules.size {
-    index.get(rules[id].from) is some(ids) and ids.has(id)
+    if competes(rules[id].operation, operation) {
+      index.get(rules[id].from) is some(ids) and ids.has(id)
+    }
   }
 
   has_only_rules and has_every_rule
@@ -26,14 +31,26 @@ spec fn is_index_of(index: Map<Char, List<Size>>, rules: [Rule]) -> Bool {
 pub fn RuleIndex.new(take rules: List<Rule>) -> RuleIndex {
   claim result.rules == old rules
 
+  ids = [
+    index_for(rules, :upper),
+    index_for(rules, :lower),
+    index_for(rules, :fold),
+    index_for(rules, :title),
+  ]
+  RuleIndex { rules, ids }
+}
+
+fn index_for(rules: [Rule], operation: RuleKind) -> Map<Char, List<Size>> {
+  claim is_index_of(result, rules, operation)
+
   var ids = Map<Char, List<Size>>()
   for id, rule in rules {
-    invariant is_index_of(ids, rules[..id])
+    invariant is_index_of(ids, rules[..id], operation)
 
-    ids.get_or_insert(rule.from, []).push(id)
+    if competes(rule.operation, operation) { ids.get_or_insert(rule.from, []).push(id) }
   }
 
-  RuleIndex { rules, ids }
+  ids
 }
 
 pub fn RuleIndex.convert(self, operation: RuleKind, text: Str, language: Language) -> Text {
@@ -76,14 +93,17 @@ pub inline fn RuleIndex.add_replacement(
   }
 }
 
-// Returns the ids of a character's rules, for every operation and language.
-fn RuleIndex.ids_for(self, char: Char) -> [Size] {
-  claim every id in result { id < @rules.size and @rules[id].from == char }
-  claim every id in 0..@rules.size {
-    if @rules[id].from == char { result.has(id) }
+// Returns the ids of a character's rules for an operation, in every language.
+fn RuleIndex.ids_for(self, operation: RuleKind, char: Char) -> [Size] {
+  claim every id in result {
+    id < @rules.size and @rules[id].from == char and competes(@rules[id].operation, operation)
   }
 
-  ids = @ids.get(char) else return []
+  claim every id in 0..@rules.size {
+    if @rules[id].from == char and competes(@rules[id].operation, operation) { result.has(id) }
+  }
+
+  ids = @ids[Int(operation)].get(char) else return []
   ids
 }
 
@@ -101,7 +121,7 @@ inline fn RuleIndex.winner(
   claim if result is some(id) { is_winner(@rules, id, request, at) }
   claim if result is none { not @rules.any(rule => applies(rule, request, at)) }
 
-  ids = @ids_for(context.chars[at])
+  ids = @ids_for(operation, context.chars[at])
   var best: Size? = none
   for done, id in ids {
     invariant if best is some(leader) {
@@ -115,7 +135,7 @@ inline fn RuleIndex.winner(
     }
 
     rule = @rules[id]
-    if not competes(rule.operation, operation) or not rule.language.covers(language) { continue }
+    if not rule.language.covers(language) { continue }
     if best is some(leader) and rank(@rules, id) < rank(@rules, leader) { continue }
     if context.meets_all(rule.conditions, at) { best = id }
   }
