@@ -1,19 +1,21 @@
 # Notes
 
 ## Open questions
-- **Should a correction to one of Unicode's uppercase mappings change titlecase too?** It does only if its language is narrower. Every titlecase mapping in the files becomes a rule, even one that's the same as the uppercase mapping, and titlecase beats uppercase within a language. So a general correction needs a `Rule.title` beside it. The alternative is to leave out the mappings that repeat an uppercase one.
-- **Should UnicodeData.txt be refused whenever it lacks its last line break?** Its last column is the titlecase mapping, so such a file may have been cut there. It's refused unless that line has neither a titlecase nor an uppercase mapping. Then a cut could only lose a rule, as losing the whole line would, and an excerpt that ends with a capital letter's line is still read.
+- **What if a character folds to one that's ignored?** The ticket only leaves out the text's own characters. But then, ignoring accents, İ would fold to i U+0307 and that to i, against rule 1. So rule 1 wins: where the ticket's answer would change if it were folded again, the answer is that second fold. By Unicode's tables, that just leaves the ignored characters out of the result too. İ folds to i, but ignoring x also makes X fold to nothing. The alternative is to refuse such a set, though the ticket says that any set will do.
 
 ## Rules that must always hold
 Converting includes titlecasing.
-1. Folding text that is already folded changes nothing.
+1. Folding text that is already folded, with the same language and ignored set, changes nothing.
 2. A language's own rule beats the general one, and never touches text in another language.
 3. Accent marks are skipped when deciding whether a letter ends a word.
-4. Characters with no mapping pass through untouched.
-5. Every character is converted once, in order, by a rule whose conditions hold in the text that was passed in.
+4. Characters with no mapping pass through untouched, unless the call ignores them.
+5. Every character that isn't ignored is converted once, in order, by a rule whose conditions hold in the text that was passed in.
 6. No text makes a conversion crash or stall.
 7. Outside the starts that it capitalizes, titlecasing gives just what lowercasing the whole text gives there, or the text untouched if the rest is kept.
 8. Titlecase rules and pairs never change uppercasing, lowercasing, folding or comparing.
+9. Putting ignored characters into a text, anywhere, never changes what it folds to or what it equals.
+10. Two texts are equal just when they fold alike with the given set and language.
+11. With no ignored set, or an empty one, folding and comparing go by the rules alone, and pay nothing for the option.
 
 ## Other rules
 - A table is a list of rules, written in code or read from the Unicode Character Database's files.
@@ -31,5 +33,7 @@ Converting includes titlecasing.
 - A line of SpecialCasing.txt is refused if it has an unknown context, two languages, or a context whose property no character has. So is one that stops before its uppercase mapping: an empty mapping needs its closing semicolon.
 - A file that stops in a mapping, or where conditions could follow, is refused as cut short. So the last line of an excerpt should end with a comment or a line break.
 - Unicode's simple and special titlecase mappings are read, with their languages and contexts. A damaged one is refused, and so is a line of UnicodeData.txt with no column for it.
+- Every titlecase mapping in the files becomes a rule, even one that's the same as the uppercase mapping. So a correction to an uppercase mapping changes titlecase only if its language is narrower, and a general one needs a `Rule.title` beside it.
+- UnicodeData.txt is refused if it lacks its last line break, unless that line has neither a titlecase nor an uppercase mapping.
 - An empty titlecase mapping in UnicodeData.txt leaves the uppercase one to apply. In SpecialCasing.txt it deletes the character.
 - A pair is compared with its two letters' lowercase forms joined together, as they'd be in the whole text. So one of those may be empty, and a pair that's named in capitals usually never matches.
