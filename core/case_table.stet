@@ -1,5 +1,6 @@
 // Converts text by a list of rules.
 
+import ./char_set { CharSet }
 import ./folding { UnstableFold }
 import ./language { Language }
 import ./rule { Operation, Rule, expected }
@@ -7,6 +8,8 @@ import ./rule_index { RuleIndex }
 import ./title_spec { title_request }
 import ./titlecase { TitleOptions }
 import ./words { Words }
+
+const no_chars = CharSet.of("")
 
 pub type CaseTable { index: RuleIndex }
   claim folding.is_stable(@index.rules)
@@ -53,12 +56,19 @@ pub fn CaseTable.title(
   titlecase.convert(@index, text, words, language, options)
 }
 
-// Returns a form for comparing without regard to case. It isn't meant to be displayed.
-pub fn CaseTable.fold(self, text: Str, language: Language = Language.general()) -> Text {
-  claim result.bytes == expected(@rules(), :fold, text, language)
+// Returns a form for comparing without regard to case, or to the characters in `ignoring`. It isn't
+// meant to be displayed. This is inlined so that a call with no set pays nothing for the option.
+pub inline fn CaseTable.fold(
+  self,
+  text: Str,
+  language: Language = Language.general(),
+  ignoring: CharSet = no_chars,
+) -> Text {
+  claim if ignoring.is_empty() { result.bytes == expected(@rules(), :fold, text, language) }
   claim terminates
 
-  @convert(:fold, text, language)
+  if ignoring.is_empty() { return @convert(:fold, text, language) }
+  folding.fold_ignoring(@index, text, language, ignoring)
 }
 
 pub fn CaseTable.equals_ignoring_case(
@@ -66,11 +76,15 @@ pub fn CaseTable.equals_ignoring_case(
   a: Str,
   b: Str,
   language: Language = Language.general(),
+  ignoring: CharSet = no_chars,
 ) -> Bool {
-  claim result == (expected(@rules(), :fold, a, language) == expected(@rules(), :fold, b, language))
+  claim if ignoring.is_empty() {
+    result == (expected(@rules(), :fold, a, language) == expected(@rules(), :fold, b, language))
+  }
+
   claim terminates
 
-  @fold(a, language) == @fold(b, language)
+  @fold(a, language, ignoring) == @fold(b, language, ignoring)
 }
 
 // Conditions look at the text that was passed in, and never at what other rules made of it.

@@ -99,4 +99,15 @@ pub fn CharSet.has(self, char: Char) -> Bool {
   at < @ranges.size and @ranges[at].first <= char
 }
 
+// Returns the text without this set's characters.
+internal fn CharSet.removed_from(self, text: Str) -> Text {
+  var kept = ""
+  kept.reserve(text.size)
+  for char in text.chars {
+    if not @has(char) { kept.push_char(char) }
+  }
+
+  kept
+}
+
 pub spec fn CharSet.includes(self, char: Char) -> Bool { @ranges.any(range => range.has(char)) }

@@ -1,7 +1,9 @@
-// Checks that a table's fold rules leave folded text alone, in every language.
+// Keeps folding stable. It checks that a table's fold rules leave folded text alone, in every
+// language, and ignores characters in a way that does too.
 
 part proofs/folding
 
+import ./char_set { CharSet }
 import ./language { Language }
 import ./rule { Request, Rule, beats, converted, expected, is_winner, replacement }
 import ./rule_index { RuleIndex }
@@ -79,6 +81,15 @@ fn find_chain(index: RuleIndex, language: Language, from: Char) -> FoldChain? {
   proof fold_ignores_context(index.rules, "{from}", language)
   proof fold_ignores_context(index.rules, once, language)
   if once == twice { none } else { FoldChain { language, from, once, twice } }
+}
+
+pub fn fold_ignoring(index: RuleIndex, text: Str, language: Language, ignoring: CharSet) -> Text {
+  once = index.convert(:fold, ignoring.removed_from(text), language)
+
+  // A rule may have produced an ignored character, as İ does a dot above. Folding that text again
+  // would change it, so it's done here. A third fold never changes anything.
+  kept = ignoring.removed_from(once)
+  if kept == once { once } else { index.convert(:fold, kept, language) }
 }
 
 // No fold rule has conditions, and in every language, what a character folds to is folded.
