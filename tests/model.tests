@@ -205,3 +205,45 @@ test "folds match the model, and just the unstable ones are refused" (drawn: Lis
     }
   }
 }
+
+// Leaves out each of the text's characters that's ignored, and folds the others by the rules.
+fn model_skip(entries: [Entry], dialect: Dialect, ignored: [Char], text: Str) -> Text {
+  var folded = ""
+  for char in text.chars {
+    if not ignored.has(char) { folded.add(model_fold(entries, dialect, "{char}")) }
+  }
+
+  folded
+}
+
+// Folded text mustn't change if it's folded again, so this goes on until it doesn't.
+fn model_ignoring(entries: [Entry], dialect: Dialect, ignored: [Char], text: Str) -> Text {
+  folded = model_skip(entries, dialect, ignored, text)
+  if folded == text { folded } else { model_ignoring(entries, dialect, ignored, folded) }
+}
+
+fn stable_folds(drawn: [Entry]) -> List<Entry> {
+  var entries = List<Entry>()
+  for next in drawn {
+    entries.push(Entry { ..next, operation: :fold, looks: [none, none] })
+    if not Dialect.all.all(dialect => is_stable(entries, dialect)) { _ = entries.pop() }
+  }
+
+  entries
+}
+
+test "ignoring any set matches the model" (drawn: List<Entry>, a: List<Letter>, b: [Letter; 2]) {
+  entries = stable_folds(drawn)
+  cases = CaseTable(entries.map(entry => entry.rule()))
+  for subset in 0..16 {
+    ignored = Letter.all.filter(letter => ((subset >> Int(letter)) & 1) == 1).map(glyph)
+    ignoring = CharSet.of(Text.from_chars(ignored))
+    for dialect in Dialect.all {
+      language = Language(dialect.tag)
+      expected = model_ignoring(entries, dialect, ignored, spell(a))
+      expect cases.fold(spell(a), language, ignoring) == expected
+      expect cases.equals_ignoring_case(spell(a), spell(b), language, ignoring)
+        == (model_ignoring(entries, dialect, ignored, spell(b)) == expected)
+    }
+  }
+}
