@@ -1,6 +1,7 @@
 // Converts text by a list of rules.
 
 import ./char_set { CharSet }
+import ./fold_spec { FoldRequest }
 import ./folding { UnstableFold }
 import ./language { Language }
 import ./rule { Operation, Rule, expected }
@@ -64,10 +65,16 @@ pub inline fn CaseTable.fold(
   language: Language = Language.general(),
   ignoring: CharSet = no_chars,
 ) -> Text {
+  spec request = FoldRequest { rules: @rules(), language, ignoring }
+  claim result.bytes == request.expected(text.bytes)
   claim if ignoring.is_empty() { result.bytes == expected(@rules(), :fold, text, language) }
   claim terminates
 
-  if ignoring.is_empty() { return @convert(:fold, text, language) }
+  if ignoring.is_empty() {
+    proof folding.empty_set_ignores_nothing(request, text)
+    return @convert(:fold, text, language)
+  }
+
   folding.fold_ignoring(@index, text, language, ignoring)
 }
 
@@ -78,6 +85,8 @@ pub fn CaseTable.equals_ignoring_case(
   language: Language = Language.general(),
   ignoring: CharSet = no_chars,
 ) -> Bool {
+  spec request = FoldRequest { rules: @rules(), language, ignoring }
+  claim result == (request.expected(a.bytes) == request.expected(b.bytes))
   claim if ignoring.is_empty() {
     result == (expected(@rules(), :fold, a, language) == expected(@rules(), :fold, b, language))
   }

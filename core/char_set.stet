@@ -101,9 +101,15 @@ pub fn CharSet.has(self, char: Char) -> Bool {
 
 // Returns the text without this set's characters.
 internal fn CharSet.removed_from(self, text: Str) -> Text {
+  spec others = text.chars.remaining().filter(char => not @includes(char))
+  claim result.chars.remaining() == others
+
   var kept = ""
   kept.reserve(text.size)
   for char in text.chars {
+    invariant kept.chars.remaining() + _rest.chars.remaining().filter(each => not @includes(each))
+      == others
+
     if not @has(char) { kept.push_char(char) }
   }
 

@@ -1,9 +1,11 @@
 // Keeps folding stable. It checks that a table's fold rules leave folded text alone, in every
 // language, and ignores characters in a way that does too.
 
-part proofs/folding
+part proofs/folding, proofs/ignoring
 
 import ./char_set { CharSet }
+import ./condition { without }
+import ./fold_spec { FoldRequest, decoded, text_decodes_to_its_chars }
 import ./language { Language }
 import ./rule { Request, Rule, beats, converted, expected, is_winner, replacement }
 import ./rule_index { RuleIndex }
@@ -84,11 +86,18 @@ fn find_chain(index: RuleIndex, language: Language, from: Char) -> FoldChain? {
 }
 
 pub fn fold_ignoring(index: RuleIndex, text: Str, language: Language, ignoring: CharSet) -> Text {
+  proved require is_stable(index.rules)
+  spec request = FoldRequest { rules: index.rules, language, ignoring }
+  claim result.bytes == request.expected(text.bytes)
+
   once = index.convert(:fold, ignoring.removed_from(text), language)
 
   // A rule may have produced an ignored character, as İ does a dot above. Folding that text again
   // would change it, so it's done here. A third fold never changes anything.
   kept = ignoring.removed_from(once)
+  proof text_decodes_to_its_chars(text)
+  proof text_decodes_to_its_chars(once)
+  proof rules_keep_their_output(request, without(decoded(text.bytes), ignoring))
   if kept == once { once } else { index.convert(:fold, kept, language) }
 }
 
