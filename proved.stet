@@ -3,7 +3,9 @@
 part proofs/lemmas, proofs/title_lemmas
 
 import ./core/case_table { CaseTable }
+import ./core/char_set { CharSet }
 import ./core/condition { Condition }
+import ./core/fold_spec { FoldRequest }
 import ./core/folding
 import ./core/language { Language }
 import ./core/rule {
@@ -19,11 +21,13 @@ pub proof fn folding_twice_changes_nothing(
   text: Str,
   folded: Str,
   language: Language,
+  ignoring: CharSet,
 ) {
-  require folded == cases.fold(text, language)
-  claim cases.fold(folded, language) == folded
+  require folded == cases.fold(text, language, ignoring)
+  claim cases.fold(folded, language, ignoring) == folded
 
-  folding.stable_rules_keep_folded_text(cases.rules(), language, text, folded)
+  spec request = FoldRequest { rules: cases.rules(), language, ignoring }
+  folding.third_pass_changes_nothing(request, text.bytes)
 }
 
 pub proof fn order_never_changes_a_comparison(
@@ -31,8 +35,10 @@ pub proof fn order_never_changes_a_comparison(
   a: Str,
   b: Str,
   language: Language,
+  ignoring: CharSet,
 ) {
-  claim cases.equals_ignoring_case(a, b, language) == cases.equals_ignoring_case(b, a, language)
+  claim cases.equals_ignoring_case(a, b, language, ignoring)
+    == cases.equals_ignoring_case(b, a, language, ignoring)
 }
 
 // So a name is always found, whether it was stored as it was written or folded.
@@ -41,12 +47,14 @@ pub proof fn text_equals_itself_and_its_fold(
   text: Str,
   folded: Str,
   language: Language,
+  ignoring: CharSet,
 ) {
-  require folded == cases.fold(text, language)
-  claim cases.equals_ignoring_case(text, text, language)
-  claim cases.equals_ignoring_case(text, folded, language)
+  require folded == cases.fold(text, language, ignoring)
+  claim cases.equals_ignoring_case(text, text, language, ignoring)
+  claim cases.equals_ignoring_case(text, folded, language, ignoring)
 
-  folding.stable_rules_keep_folded_text(cases.rules(), language, text, folded)
+  spec request = FoldRequest { rules: cases.rules(), language, ignoring }
+  folding.third_pass_changes_nothing(request, text.bytes)
 }
 
 pub proof fn unmapped_text_is_untouched(

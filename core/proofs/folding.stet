@@ -80,22 +80,6 @@ proof fn codes_fold_alike(rules: [Rule], a: Language, b: Language, codes: [Int])
   }
 }
 
-pub proof fn stable_rules_keep_folded_text(
-  rules: [Rule],
-  language: Language,
-  text: Str,
-  folded: Str,
-) {
-  require is_stable(rules), folded.bytes == expected(rules, :fold, text, language)
-  claim expected(rules, :fold, folded, language) == folded.bytes
-
-  // Both folds go one character at a time, and each character's result is already folded.
-  fold_ignores_context(rules, folded, language)
-  fold_ignores_context(rules, text, language)
-  chars_are_code_points(text)
-  chars_fold_once(rules, language, text.chars.remaining())
-}
-
 proof fn chars_fold_once(rules: [Rule], language: Language, chars: [Char]) {
   require is_stable_in(rules, language)
 
