@@ -4,8 +4,8 @@ part proofs/lemmas, proofs/title_lemmas
 
 import ./core/case_table { CaseTable }
 import ./core/char_set { CharSet }
-import ./core/condition { Condition }
-import ./core/fold_spec { FoldRequest }
+import ./core/condition { Condition, without }
+import ./core/fold_spec { FoldRequest, decoded, text_decodes_to_its_chars }
 import ./core/folding
 import ./core/language { Language }
 import ./core/rule {
@@ -55,6 +55,98 @@ pub proof fn text_equals_itself_and_its_fold(
 
   spec request = FoldRequest { rules: cases.rules(), language, ignoring }
   folding.third_pass_changes_nothing(request, text.bytes)
+}
+
+pub proof fn equal_just_when_folded_alike(
+  cases: CaseTable,
+  a: Str,
+  b: Str,
+  language: Language,
+  ignoring: CharSet,
+) {
+  claim cases.equals_ignoring_case(a, b, language, ignoring)
+    == (cases.fold(a, language, ignoring) == cases.fold(b, language, ignoring))
+}
+
+// However many are put in, and wherever they go.
+pub proof fn ignored_characters_change_nothing(
+  cases: CaseTable,
+  text: Str,
+  padded: Str,
+  other: Str,
+  language: Language,
+  ignoring: CharSet,
+) {
+  require without(padded.chars.remaining(), ignoring) == without(text.chars.remaining(), ignoring)
+  claim cases.fold(padded, language, ignoring) == cases.fold(text, language, ignoring)
+  claim cases.equals_ignoring_case(padded, other, language, ignoring)
+    == cases.equals_ignoring_case(text, other, language, ignoring)
+
+  text_decodes_to_its_chars(text)
+  text_decodes_to_its_chars(padded)
+}
+
+pub proof fn ignored_text_folds_to_nothing(
+  cases: CaseTable,
+  text: Str,
+  language: Language,
+  ignoring: CharSet,
+) {
+  require every char in text.chars.remaining() { ignoring.includes(char) }
+  claim cases.fold(text, language, ignoring) == ""
+
+  text_decodes_to_its_chars(text)
+}
+
+// Nothing else is lost or changed, unless a rule produces an ignored character.
+pub proof fn other_characters_fold_as_with_no_set(
+  cases: CaseTable,
+  text: Str,
+  others: Str,
+  folded: Str,
+  language: Language,
+  ignoring: CharSet,
+) {
+  require others.chars.remaining() == without(text.chars.remaining(), ignoring)
+  require folded == cases.fold(others, language)
+  require every char in folded.chars.remaining() { not ignoring.includes(char) }
+  claim cases.fold(text, language, ignoring) == folded
+
+  spec request = FoldRequest { rules: cases.rules(), language, ignoring }
+  text_decodes_to_its_chars(text)
+  text_decodes_to_its_chars(folded)
+  folding.rules_keep_their_output(request, others.chars.remaining())
+}
+
+// A loose comparison finds what a strict one does, as İ and i with a dot above if it ignores
+// accents. That needs a set with no character that has a rule: ignoring A would part A from a.
+pub proof fn ignoring_unmapped_characters_loses_no_match(
+  cases: CaseTable,
+  a: Str,
+  b: Str,
+  language: Language,
+  ignoring: CharSet,
+) {
+  require every rule in cases.rules() {
+    if rule.operation == :fold and rule.language.covers(language) {
+      not ignoring.includes(rule.from)
+    }
+  }
+
+  require cases.equals_ignoring_case(a, b, language)
+  claim cases.equals_ignoring_case(a, b, language, ignoring)
+
+  spec request = FoldRequest { rules: cases.rules(), language, ignoring }
+  folding.unmapped_can_be_ignored_later(request, a.chars.remaining())
+  folding.unmapped_can_be_ignored_later(request, b.chars.remaining())
+  text_decodes_to_its_chars(a)
+  text_decodes_to_its_chars(b)
+}
+
+pub proof fn nothing_is_ignored_by_default(cases: CaseTable, a: Str, b: Str, language: Language) {
+  claim cases.fold(a, language).bytes == expected(cases.rules(), :fold, a, language)
+  claim cases.equals_ignoring_case(a, b, language)
+    == (cases.fold(a, language) == cases.fold(b, language))
 }
 
 pub proof fn unmapped_text_is_untouched(
@@ -185,4 +277,24 @@ pub proof fn titlecase_rules_change_nothing_else(
 
   spec request = Request { operation: operation.rule_kind, language, chars: text.chars.remaining() }
   prefix_ignores_titles(before, titles, after, request, request.chars.size)
+}
+
+pub proof fn titlecase_rules_change_no_loose_fold(
+  before: [Rule],
+  titles: [Rule],
+  after: [Rule],
+  text: Str,
+  language: Language,
+  ignoring: CharSet,
+) {
+  require every rule in titles { rule.operation == :title }
+
+  spec plain = FoldRequest { rules: before + after, language, ignoring }
+  spec extended = FoldRequest { rules: before + titles + after, language, ignoring }
+  claim extended.expected(text.bytes) == plain.expected(text.bytes)
+
+  spec first = Request { operation: :fold, language, chars: without(decoded(text.bytes), ignoring) }
+  spec second = Request { ..first, chars: without(decoded(plain.one_pass(text.bytes)), ignoring) }
+  prefix_ignores_titles(before, titles, after, first, first.chars.size)
+  prefix_ignores_titles(before, titles, after, second, second.chars.size)
 }

@@ -12,7 +12,7 @@ proof fn by_rules_ignores_context(request: FoldRequest, chars: [Char]) {
   prefix_ignores_context(request.rules, plain, codes, chars.size)
 }
 
-proof fn rules_keep_their_output(request: FoldRequest, chars: [Char]) {
+pub proof fn rules_keep_their_output(request: FoldRequest, chars: [Char]) {
   require is_stable(request.rules)
 
   spec folded = request.by_rules(chars)
@@ -131,4 +131,28 @@ proof fn passes_join(request: FoldRequest, a: [u8], b: [u8]) {
     without(decoded(a), request.ignoring),
     without(decoded(b), request.ignoring),
   )
+}
+
+// Ignored characters with no rules reach the second pass, so the first needn't leave them out.
+pub proof fn unmapped_can_be_ignored_later(request: FoldRequest, chars: [Char]) {
+  require is_stable(request.rules)
+  require every rule in request.rules {
+    if rule.operation == :fold and rule.language.covers(request.language) {
+      not request.ignoring.includes(rule.from)
+    }
+  }
+
+  claim request.one_pass(request.by_rules(without(chars, request.ignoring)))
+    == request.one_pass(request.by_rules(chars))
+
+  if chars.last() is some(last) {
+    spec earlier = chars[..chars.size - 1]
+    spec kept = without(earlier, request.ignoring)
+    unmapped_can_be_ignored_later(request, earlier)
+    parts_fold_apart(request, earlier, [last])
+    parts_fold_apart(request, kept, [last])
+    passes_join(request, request.by_rules(earlier), request.by_rules([last]))
+    passes_join(request, request.by_rules(kept), request.by_rules([last]))
+    utf8_one(Int(last))
+  }
 }
