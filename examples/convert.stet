@@ -1,11 +1,17 @@
 // Converts a file by the Unicode Character Database, whose files are in a folder that you name.
 
 import io
-import lettercase { CaseTable, Language, Operation }
+import lettercase { CaseTable, CharSet, Language, Operation }
 import lettercase/ucd
 
-// With no operation, the text is titlecased.
-fn convert(folder: Path, operation: Operation?, text: Str, language: Language) -> Text {
+// With no operation, the text is titlecased. Only folding ignores characters.
+fn convert(
+  folder: Path,
+  operation: Operation?,
+  text: Str,
+  language: Language,
+  ignoring: CharSet,
+) -> Text {
   files = ucd.Files {
     unicode_data: io.read_text("{folder}/UnicodeData.txt"),
     special_casing: io.read_text("{folder}/SpecialCasing.txt"),
@@ -16,6 +22,7 @@ fn convert(folder: Path, operation: Operation?, text: Str, language: Language) -
 
   cases = CaseTable(ucd.rules(files))
   match operation {
+    some(:fold) => cases.fold(text, language, ignoring)
     some(plain) => cases.convert(plain, text, language)
     none => cases.title(text, ucd.words(files).with_pair('i', 'j', Language("nl")), language)
   }
@@ -23,13 +30,21 @@ fn convert(folder: Path, operation: Operation?, text: Str, language: Language) -
 
 fn usage() -> u8 {
   Log.line("usage: convert UCD_FOLDER upper|lower|fold|title LANGUAGE FILE")
+  Log.line("       convert UCD_FOLDER fold LANGUAGE FILE CHARACTERS_TO_IGNORE")
   2
 }
 
 fn main() -> u8 {
-  [folder, operation_name, tag, file] = Env.args() else return usage()
+  args = Env.args()
+  [folder, operation_name, tag, file, ..] = args else return usage()
   operation = Operation.from_name(operation_name)
   if operation is none and operation_name != "title" { return usage() }
-  io.write_stdout(convert("{folder}", operation, io.read_text("{file}"), Language(tag)))
+  ignoring = match args[4..] {
+    [] => CharSet.of("")
+    [chars] if operation is some(:fold) => CharSet.of(chars)
+    else => return usage()
+  }
+
+  io.write_stdout(convert("{folder}", operation, io.read_text("{file}"), Language(tag), ignoring))
   0
 }

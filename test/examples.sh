@@ -12,15 +12,18 @@ diff -u "$work/expected" "$work/printed"
 
 stet build examples/convert.stet --dev -o "$work/convert"
 
-# Takes an operation, a language, a line and what it should become. The file has a million lines.
+# Takes an operation, a language, a line, what it should become and any characters to ignore. The
+# file has a million lines.
 converts() {
   yes "$3" | head -n 1000000 > "$work/input"
   yes "$4" | head -n 1000000 > "$work/expected"
-  "$work/convert" tests/ucd "$1" "$2" "$work/input" > "$work/printed"
+  "$work/convert" tests/ucd "$1" "$2" "$work/input" ${5+"$5"} > "$work/printed"
   cmp "$work/expected" "$work/printed"
 }
 
 converts lower tr "DİYARBAKIR ΣΣ" "diyarbakır σς"
 converts fold "" "I ΣΣ" "i σσ"
+converts fold tr "I-I Σ_Σ" "ııσ_σ" "- "
+converts fold "" "I-i ΣΣ" " σσ" "-i"
 converts title tr "iYARBAKIR ΣΣ" "İyarbakır Σς"
 converts title nl "ijK DiJK" "IJk Dijk"
