@@ -15,7 +15,7 @@ Converting includes titlecasing.
 8. Titlecase rules and pairs never change uppercasing, lowercasing, folding or comparing.
 9. Putting ignored characters into a text, anywhere, never changes what it folds to or what it equals.
 10. Two texts are equal just when they fold alike with the given set and language.
-11. With no ignored set, or an empty one, folding and comparing go by the rules alone, and pay nothing for the option.
+11. With no ignored set, or an empty one, folding and comparing go by the rules alone, and the option doesn't slow them.
 
 ## Other rules
 - A table is a list of rules, written in code or read from the Unicode Character Database's files.

@@ -53,6 +53,31 @@ fn main() {
 
 examples/basic.stet builds whole alphabets by hand, and examples/convert.stet converts a file by Unicode's tables.
 
+## Ignoring characters
+`fold` and `equals_ignoring_case` take an optional set of characters to leave out, after the language. It's given with each call, so one table serves both loose and strict comparisons.
+
+```stet
+import io
+import text/lettercase { CaseTable, CharSet, Language }
+import text/lettercase/ucd
+
+fn main() {
+  cases = CaseTable(ucd.fold_rules(io.read_text("ucd/CaseFolding.txt")))
+  soft_hyphen = CharSet.of("\u{ad}")
+  pasted = "Ir\u{ad}mak"
+
+  Console.print("{cases.equals_ignoring_case(pasted, "irmak")}")  // false
+  Console.print("{cases.equals_ignoring_case(pasted, "irmak", ignoring: soft_hyphen)}")  // true
+  Console.print(cases.fold(pasted, Language("tr"), soft_hyphen))  // ırmak
+}
+```
+
+- **Any set will do.** Its characters are left out, whatever rules they have, and the others fold as usual. Text still isn't normalized, so ignoring accents leaves a one-character é as é.
+- **If a rule produces an ignored character,** the result is folded once more, so that folded text stays folded. By Unicode's rules, that just leaves the character out. So ignoring accents, İ folds to a plain i.
+- **To ignore a letter, put all of its cases in the set.** Ignoring X keeps x. Ignoring x drops X too, since X folds to x.
+
+`upper`, `lower`, `title` and `convert` take no such set.
+
 ## Titlecase
 `title` capitalizes the start of each word, and lowercases the rest. It has to be given `Words`, which say what the letters and the marks are. Those can come from the same five files.
 
@@ -105,14 +130,17 @@ There's no list of small words or special names, so "of" becomes "Of" and McDona
 - **If several rules apply,** the narrowest language wins, then titlecase over uppercase, then a rule with conditions, and then the later rule.
 - **Folding must be stable.** `CaseTable` fails with `UnstableFold` if a fold rule has conditions, or if folding some character twice would differ from folding it once, in any language.
 
-Text isn't normalized, so a one-character é doesn't equal an e followed by an accent. Normalize first if it should. A conversion takes time in proportion to the text and to how many rules its characters have, or pairs its words are compared with, and four bytes of working memory for each character.
+Text isn't normalized, so a one-character é doesn't equal an e followed by an accent. Normalize first if it should. A conversion takes time in proportion to the text and to how many rules its characters have, or pairs its words are compared with, and four bytes of working memory for each character. Ignoring characters adds a few passes over the text, and up to two copies of it.
 
 ## What's proved
-For every table, text and language:
-- Folding text that is already folded changes nothing. That rests on a check that runs when a table is built, which is proved to refuse just the tables described above.
-- Each character is replaced once, in order, by the winning rule as described above. One that no rule applies to passes through untouched.
+For every table, text, language and set to ignore:
+- Folding text that is already folded, with the same language and set, changes nothing. That rests on a check that runs when a table is built, which is proved to refuse just the tables described above.
+- With no set to ignore, or an empty one, each character is replaced once, in order, by the winning rule as described above. One that no rule applies to passes through untouched.
+- Putting ignored characters into a text, anywhere, never changes what it folds to or what it equals. A text of nothing else folds to an empty one.
+- The characters that aren't ignored fold as they do with no set. If that produces an ignored character, the result is folded once more with the set.
+- Texts that are equal with no set are equal with one too, as long as none of its characters has a fold rule in that language.
 - Where a language's own rule applies, a general rule isn't used. A rule is never used for a language that it doesn't cover, and a call with no language uses the general rules.
-- `equals_ignoring_case` is true just when both texts fold alike in the given language. Their order doesn't matter, and a text equals its own fold.
+- `equals_ignoring_case` is true just when both texts fold alike with the given language and set. Their order doesn't matter, and a text equals its own fold.
 - `ends_word` ignores the marks that it's given, on both sides of the letter.
 - Titlecasing capitalizes just the starts described above, with any words, pairs and options. Elsewhere it gives what lowercasing the whole text gives there, or the text untouched if the rest is kept. A letter inside a word is capitalized only if it's the second, in a language that a pair covers.
 - Titlecase rules, wherever they're put in a table, don't change what it uppercases, lowercases or folds to, or how it compares. Those calls never see the pairs.
@@ -127,7 +155,7 @@ The proofs take a table's rules as given, and don't say that they're right for a
 - **The rules that come from Unicode's files,** including which characters count as letters and marks. The five contexts are compared with a model of the standard, on every four-character text of twelve sample characters. A table of all of Unicode is compared with the `unicode` library, in the general language. That library has only simple titlecase mappings, so the special ones have examples, as do Turkish, Azerbaijani and Lithuanian. Sample files are cut at every byte, and never give a rule that the whole file lacks. The tests use excerpts and generated files, and not Unicode's own downloads.
 - **That titlecase rules never get a table refused.**
 - **The rest of reading a language tag,** against a model.
-- **Speed,** on long runs of accents, on many short words, and in building tables of hundreds of languages.
+- **Speed,** on long runs of accents, on many short words, on a million lines with ignored characters, and in building tables of hundreds of languages.
 - **The wording of errors.**
 - **Use from another project.** A script adds the package to a new one and runs the programs on this page. Others run examples/, and check the examples' Greek.
 
