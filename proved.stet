@@ -83,7 +83,6 @@ pub proof fn ignored_characters_change_nothing(
     == cases.equals_ignoring_case(text, other, language, ignoring)
 
   text_decodes_to_its_chars(text)
-  text_decodes_to_its_chars(padded)
 }
 
 pub proof fn ignored_text_folds_to_nothing(
@@ -140,7 +139,6 @@ pub proof fn ignoring_unmapped_characters_loses_no_match(
   folding.unmapped_can_be_ignored_later(request, a.chars.remaining())
   folding.unmapped_can_be_ignored_later(request, b.chars.remaining())
   text_decodes_to_its_chars(a)
-  text_decodes_to_its_chars(b)
 }
 
 pub proof fn nothing_is_ignored_by_default(cases: CaseTable, a: Str, b: Str, language: Language) {
@@ -293,6 +291,7 @@ pub proof fn titlecase_rules_change_no_loose_fold(
   spec extended = FoldRequest { rules: before + titles + after, language, ignoring }
   claim extended.expected(text.bytes) == plain.expected(text.bytes)
 
+  // Neither pass sees the titlecase rules.
   spec first = Request { operation: :fold, language, chars: without(decoded(text.bytes), ignoring) }
   spec second = Request { ..first, chars: without(decoded(plain.one_pass(text.bytes)), ignoring) }
   prefix_ignores_titles(before, titles, after, first, first.chars.size)

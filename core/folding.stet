@@ -95,7 +95,6 @@ pub fn fold_ignoring(index: RuleIndex, text: Str, language: Language, ignoring: 
   // A rule may have produced an ignored character, as İ does a dot above. Folding that text again
   // would change it, so it's done here. A third fold never changes anything.
   kept = ignoring.removed_from(once)
-  proof text_decodes_to_its_chars(text)
   proof text_decodes_to_its_chars(once)
   proof rules_keep_their_output(request, without(decoded(text.bytes), ignoring))
   if kept == once { once } else { index.convert(:fold, kept, language) }

@@ -19,7 +19,6 @@ pub proof fn rules_keep_their_output(request: FoldRequest, chars: [Char]) {
   claim is_utf8(folded), request.by_rules(decoded(folded)) == folded
 
   by_rules_ignores_context(request, chars)
-  by_rules_ignores_context(request, decoded(folded))
   chars_fold_once(request.rules, request.language, chars)
   decoding_keeps_codes(folded)
 }
