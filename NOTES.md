@@ -9,7 +9,7 @@ Converting includes titlecasing.
 2. A language's own rule beats the general one, and never touches text in another language.
 3. Accent marks are skipped when deciding whether a letter ends a word.
 4. Characters with no mapping pass through untouched, unless the call ignores them.
-5. Every character that isn't ignored is converted once, in order, by a rule whose conditions hold in the text that was passed in.
+5. Every character that isn't ignored is converted once, in order, by a rule whose conditions hold in the text that was passed in. The exception is the second fold that rule 1 needs when a rule produces an ignored character.
 6. No text makes a conversion crash or stall.
 7. Outside the starts that it capitalizes, titlecasing gives just what lowercasing the whole text gives there, or the text untouched if the rest is kept.
 8. Titlecase rules and pairs never change uppercasing, lowercasing, folding or comparing.
