@@ -133,23 +133,36 @@ There's no list of small words or special names, so "of" becomes "Of" and McDona
 Text isn't normalized, so a one-character é doesn't equal an e followed by an accent. Normalize first if it should. A conversion takes time in proportion to the text and to how many rules its characters have, or pairs its words are compared with, and four bytes of working memory for each character. Ignoring characters adds a few passes over the text, and up to two copies of it.
 
 ## What's proved
-For every table, text, language and set to ignore:
-- Folding text that is already folded, with the same language and set, changes nothing. That rests on a check that runs when a table is built, which is proved to refuse just the tables described above.
-- With no set to ignore, or an empty one, each character is replaced once, in order, by the winning rule as described above. One that no rule applies to passes through untouched.
-- Putting ignored characters into a text, anywhere, never changes what it folds to or what it equals. A text of nothing else folds to an empty one.
-- The characters that aren't ignored fold as they do with no set. If that produces an ignored character, the result is folded once more with the set.
-- Texts that are equal with no set are equal with one too, as long as none of its characters has a fold rule in that language.
-- Where a language's own rule applies, a general rule isn't used. A rule is never used for a language that it doesn't cover, and a call with no language uses the general rules.
-- `equals_ignoring_case` is true just when both texts fold alike with the given language and set. Their order doesn't matter, and a text equals its own fold.
-- `ends_word` ignores the marks that it's given, on both sides of the letter.
-- Titlecasing capitalizes just the starts described above, with any words, pairs and options. Elsewhere it gives what lowercasing the whole text gives there, or the text untouched if the rest is kept. A letter inside a word is capitalized only if it's the second, in a language that a pair covers.
-- Titlecase rules, wherever they're put in a table, don't change what it uppercases, lowercases or folds to, or how it compares. Those calls never see the pairs.
-- `Words` holds the sets and pairs that it was given.
-- `Rule.upper`, `Rule.lower`, `Rule.title` and `Rule.fold` make a general rule with no conditions. `when` only adds conditions, and `only_in` only sets the language.
-- A set has just the characters that it was built from. A condition has the side and the sets that it was given, and `negated` gives its opposite.
-- Converting, titlecasing, comparing, building a table, and reading a tag or Unicode's files all come to an end. No call panics, as long as there's enough memory.
+These hold for every table, text, language and set to ignore.
 
-The proofs take a table's rules as given, and don't say that they're right for any language. Of a language tag, they say only that one of plain ASCII letters is accepted and lowercased, and that an accepted tag keeps its number of subtags. They set no limit on time or memory.
+**Uppercasing, lowercasing and folding**
+- If nothing is ignored, each character is replaced once, in order, by the rule that wins as described above. One that no rule applies to passes through untouched.
+- A language's own rule beats a general one, and is never used for a language that it doesn't cover. A call with no language uses the general rules.
+- `ends_word` skips the marks that it's given, on both sides of the letter.
+- Folding text that is already folded, with the same language and set, changes nothing. That rests on a check that runs when a table is built, which is proved to refuse just the unstable tables described above.
+- `equals_ignoring_case` is true just when both texts fold alike with the given language and set. Their order doesn't matter, and a text equals its own fold.
+
+**Ignoring characters**
+- Putting ignored characters into a text, anywhere, never changes what it folds to or what it equals. A text of nothing else folds to an empty one.
+- The other characters fold as they do with no set. If that produces an ignored character, the result is folded once more with the set.
+- Ignoring characters never makes equal texts unequal, unless one of those characters has a fold rule in that language. By Unicode's rules, one of the accents from U+0300 to U+036F does: the iota subscript, U+0345.
+
+**Titlecasing**
+- It capitalizes just the starts described above, with any words, pairs and options. A letter inside a word is capitalized only as the second of a pair that applies to the language.
+- Elsewhere it gives what lowercasing the whole text gives there, or the text untouched if the rest is kept.
+- Titlecase rules and pairs never change what a text uppercases, lowercases or folds to, or what it equals.
+
+**Building rules**
+- `Rule.upper`, `Rule.lower`, `Rule.title` and `Rule.fold` make a general rule with no conditions. `when` only adds conditions, and `only_in` only sets the language.
+- A set, a condition and `Words` each hold just what they were given, and `negated` gives a condition's opposite.
+
+**No crashes or endless loops**
+- No call panics, as long as there's enough memory.
+- Converting, titlecasing, comparing, building a table, and reading a tag or Unicode's files all come to an end. No limit on their time or memory is proved.
+
+The proofs take a table's rules as given, and don't say that they're right for any language. A tag of plain ASCII letters, such as `TR`, is proved to be read correctly. For a longer one, such as `tr-TR`, only its number of parts is proved, so it's only tested that it gets the Turkish rules.
+
+These proofs pass for the package by itself. At present they fail when Stet repeats them for a program that builds a table, so that program's `stet prove` and `stet release` fail. See REVIEWS.md.
 
 ## What's only tested
 - **The rules that come from Unicode's files,** including which characters count as letters and marks. The five contexts are compared with a model of the standard, on every four-character text of twelve sample characters. A table of all of Unicode is compared with the `unicode` library, in the general language. That library has only simple titlecase mappings, so the special ones have examples, as do Turkish, Azerbaijani and Lithuanian. Sample files are cut at every byte, and never give a rule that the whole file lacks. The tests use excerpts and generated files, and not Unicode's own downloads.
