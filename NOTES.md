@@ -1,7 +1,7 @@
 # Notes
 
 ## Open questions
-- **What if a character folds to one that's ignored?** The ticket only leaves out the text's own characters. But then, ignoring accents, İ would fold to i U+0307 and that to i, against rule 1. So rule 1 wins: where the ticket's answer would change if it were folded again, the answer is that second fold. By Unicode's tables, that just leaves the ignored characters out of the result too. İ folds to i, but ignoring x also makes X fold to nothing. The alternative is to refuse such a set, though the ticket says that any set will do.
+None.
 
 ## Rules that must always hold
 Converting includes titlecasing.
@@ -25,6 +25,7 @@ Converting includes titlecasing.
 - A sigma that stands alone isn't final, as in Unicode.
 - A character that a condition both wants and skips is skipped, such as the Greek iota subscript.
 - At the edge of the text there's no neighbor, so only a negated condition holds there.
+- If a character folds to one that's ignored, the result is folded once more, as rule 1 needs. By Unicode's tables, that just leaves the ignored characters out of the result too. Ignoring accents, İ folds to i, and ignoring x, X folds to nothing.
 - Folding uses only fold rules, and doesn't fall back on lowercase ones.
 - Language tags ignore case, and treat `_` as `-`. An empty tag is the general language. Whatever follows a `.` or an `@` is dropped unread, so the list `en_US.UTF-8,tr_TR.UTF-8` is read as `en-US`.
 - Aliases aren't resolved, so `tur` and `Turkish_Turkey.1254` silently get the general rules. `de-CH` doesn't cover `de-Latn-CH`.
