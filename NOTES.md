@@ -16,6 +16,7 @@ Converting includes titlecasing.
 9. Putting ignored characters into a text, anywhere, never changes what it folds to or what it equals.
 10. Two texts are equal just when they fold alike with the given set and language.
 11. With no ignored set, or an empty one, folding and comparing go by the rules alone, and the option doesn't slow them.
+12. A program that uses the package as README.md shows can be proved and released with no extra step, even if its table is a constant that holds all of Unicode.
 
 ## Other rules
 - A table is a list of rules, written in code or read from the Unicode Character Database's files.

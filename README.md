@@ -162,14 +162,12 @@ These hold for every table, text, language and set to ignore.
 
 The proofs take a table's rules as given, and don't say that they're right for any language. A tag of plain ASCII letters, such as `TR`, is proved to be read correctly. For a longer one, such as `tr-TR`, only its number of parts is proved, so it's only tested that it gets the Turkish rules.
 
-These proofs pass for the package by itself. At present they fail when Stet repeats them for a program that builds a table, so that program's `stet prove` and `stet release` fail. See REVIEWS.md.
-
 ## What's only tested
 - **The rules that come from Unicode's files,** including which characters count as letters and marks. The five contexts are compared with a model of the standard, on every four-character text of twelve sample characters. A table of all of Unicode is compared with the `unicode` library, in the general language. That library has only simple titlecase mappings, so the special ones have examples, as do Turkish, Azerbaijani and Lithuanian. Sample files are cut at every byte, and never give a rule that the whole file lacks. The tests use excerpts and generated files, and not Unicode's own downloads.
 - **That titlecase rules never get a table refused.**
 - **The rest of reading a language tag,** against a model.
 - **Speed,** on long runs of accents, on many short words, on a million lines with ignored characters, and in building tables of hundreds of languages.
 - **The wording of errors.**
-- **Use from another project.** A script adds the package to a new one and runs the programs on this page. Others run examples/, and check the examples' Greek.
+- **Use from another project.** Scripts add the package to a new one, and prove, release and run the programs on this page, constant tables of Unicode's size, and a program whose own proofs rest on the package's. Others run examples/, and check the examples' Greek.
 
 The tests also compare generated tables with a slow model. To check everything, run `stet prove --thorough` and `stet test --thorough --scripts`.

@@ -2,9 +2,10 @@
 
 part of folding
 
-// Without conditions, a text is folded one character at a time.
+// Without conditions, a text is folded one character at a time. Every real text meets the limit on
+// size, here and below. The proofs pass without it in this project, but not in a user's.
 proof fn fold_ignores_context(rules: [Rule], text: Str, language: Language) {
-  require has_no_conditions(rules)
+  require has_no_conditions(rules), text.size <= Size.max_items()
   claim expected(rules, :fold, text, language) == folded_codes(rules, language, utf8_chars(text))
 
   spec request = Request { operation: :fold, language, chars: text.chars.remaining() }
@@ -13,6 +14,7 @@ proof fn fold_ignores_context(rules: [Rule], text: Str, language: Language) {
 }
 
 proof fn chars_are_code_points(text: Str) {
+  require text.size <= Size.max_items()
   claim text.chars.remaining().map(char => Int(char)) == utf8_chars(text)
 }
 
