@@ -85,10 +85,11 @@ fn find_chain(index: RuleIndex, language: Language, from: Char) -> FoldChain? {
   if once == twice { none } else { FoldChain { language, from, once, twice } }
 }
 
+// Stability is a condition of the claim and not a `proved require`, since that on a `pub` function
+// makes every user's release repeat the package's proofs.
 pub fn fold_ignoring(index: RuleIndex, text: Str, language: Language, ignoring: CharSet) -> Text {
-  proved require is_stable(index.rules)
   spec request = FoldRequest { rules: index.rules, language, ignoring }
-  claim result.bytes == request.expected(text.bytes)
+  claim if is_stable(index.rules) { result.bytes == request.expected(text.bytes) }
 
   once = index.convert(:fold, ignoring.removed_from(text), language)
 
@@ -96,7 +97,10 @@ pub fn fold_ignoring(index: RuleIndex, text: Str, language: Language, ignoring: 
   // would change it, so it's done here. A third fold never changes anything.
   kept = ignoring.removed_from(once)
   proof text_decodes_to_its_chars(once)
-  proof rules_keep_their_output(request, without(decoded(text.bytes), ignoring))
+  proof if is_stable(index.rules) {
+    rules_keep_their_output(request, without(decoded(text.bytes), ignoring))
+  }
+
   if kept == once { once } else { index.convert(:fold, kept, language) }
 }
 
