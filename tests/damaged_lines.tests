@@ -2,7 +2,7 @@
 
 import lettercase { CaseTable }
 import lettercase/ucd
-import ./sample_files { File, refusal, sample, samples_with }
+import ./sample_files { File, refusal, sample, samples, samples_with }
 
 test "a code that's too short or too long is refused" {
   (file, line) = each(
@@ -20,4 +20,52 @@ test "a code that's too short or too long is refused" {
 test "a code may have five or six digits" {
   expect CaseTable(ucd.fold_rules("10400; C; 10428;")).fold("\u{10400}") == "\u{10428}"
   expect CaseTable(ucd.fold_rules("000049; C; 000069;")).fold("I") == "i"
+}
+
+// One of a file's codes, with all of the file that comes before and after it.
+data Code { line: Int, before: Str, digits: Str, after: Str }
+
+// In the samples, a code is a run of four or more hexadecimal digits that begins with a decimal
+// one. That leaves out parts of names, such as the ACCE of ACCENT.
+fn codes_in(contents: Str) -> List<Code> {
+  var codes = List<Code>(), start = 0
+  while start < contents.size {
+    end = contents.skip(start, hex_digits)
+    if end - start >= 4 and contents[start].is_digit() {
+      before = contents[..start]
+      line = before.count("\n") + 1
+      codes.push(Code { line, before, digits: contents[start..end], after: contents[end..] })
+    }
+
+    start = end + 1
+  }
+
+  codes
+}
+
+const hex_digits = ascii_set("0123456789ABCDEF")
+
+test "wherever a code is read, it means the same with four to six digits, and has no other form" {
+  file = each(File.all)
+  codes = codes_in(sample(file))
+  expect not codes.is_empty()
+  for Code { line, before, digits, after } in codes {
+    number = try digits.parse_digits(16)
+    for width in 1..=9 {
+      spelling = number.hex(width)
+      contents = "{before}{spelling}{after}"
+      if spelling.size is 4 | 5 | 6 {
+        expect refusal(samples_with(file, contents)) is none
+        expect ucd.rules(samples_with(file, contents)) == ucd.rules(samples)
+      } else {
+        expect refusal(samples_with(file, contents)) == "{file.file_name}:{line}"
+      }
+    }
+
+    // Nothing but a digit makes up a code's length.
+    for prefix in ["+", "-", "_", "0x", "U+", "0 "] {
+      contents = "{before}{prefix}{number.hex(3)}{after}"
+      expect refusal(samples_with(file, contents)) == "{file.file_name}:{line}"
+    }
+  }
 }
