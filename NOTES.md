@@ -17,6 +17,7 @@ Converting includes titlecasing.
 10. Two texts are equal just when they fold alike with the given set and language.
 11. With no ignored set, or an empty one, folding and comparing go by the rules alone, and the option doesn't slow them.
 12. A program that uses the package as README.md shows can be proved and released with no extra step, even if its table is a constant that holds all of Unicode.
+13. A line with a malformed code never becomes a rule.
 
 ## Other rules
 - A table is a list of rules, written in code or read from the Unicode Character Database's files.
@@ -32,6 +33,7 @@ Converting includes titlecasing.
 - Aliases aren't resolved, so `tur` and `Turkish_Turkey.1254` silently get the general rules. `de-CH` doesn't cover `de-Latn-CH`.
 - Unicode's files give full folding. Their Turkic folds apply to `tr` and `az`.
 - A Unicode file that has lost whole lines is read as an excerpt, so a download that stopped at a line's end or in a comment silently loses rules. A file whose lines end in a lone CR is read as one line.
+- A code is checked only where it's read. So a malformed one passes in a line that gives nothing, such as one for a property that isn't used.
 - A line of SpecialCasing.txt is refused if it has an unknown context, two languages, or a context whose property no character has. So is one that stops before its uppercase mapping: an empty mapping needs its closing semicolon.
 - A file that stops in a mapping, or where conditions could follow, is refused as cut short. So the last line of an excerpt should end with a comment or a line break.
 - Unicode's simple and special titlecase mappings are read, with their languages and contexts. A damaged one is refused, and so is a line of UnicodeData.txt with no column for it.

@@ -86,4 +86,9 @@ fn Record.parse_char(self, hex: Str) -> Char {
   char_from_hex(hex) else fail @error(:invalid_field(hex))
 }
 
-fn char_from_hex(hex: Str) -> Char? { Char.of(try u32.of(try hex.parse_digits(16))) }
+// Without the limit on length, a code that had lost a digit would be read as another character, and
+// so would a language such as `de` in the wrong field.
+fn char_from_hex(hex: Str) -> Char? {
+  if hex.size is not 4..=6 { return none }
+  Char.of(try u32.of(try hex.parse_digits(16)))
+}
