@@ -1,6 +1,6 @@
 // Reads Unicode's files when a line has been mistyped or damaged.
 
-import lettercase { CaseTable }
+import lettercase { CaseTable, Language }
 import lettercase/ucd
 import ./sample_files { File, refusal, sample, samples, samples_with }
 
@@ -68,4 +68,30 @@ test "wherever a code is read, it means the same with four to six digits, and ha
       expect refusal(samples_with(file, contents)) == "{file.file_name}:{line}"
     }
   }
+}
+
+test "a line with too many fields is refused" {
+  (file, line) = each(
+    (File.case_folding, "00DF; F; 0073; 0073;"),
+    (File.special_casing, "00DF; 00DF; 1E9E; 1E9E; ; de;"),
+    (File.special_casing, "0307; 0307; ; ; lt; After_Soft_Dotted;"),
+  )
+  expect refusal(samples_with(file, "# A comment\n{line}\n{sample(file)}")) == "{file.file_name}:2"
+}
+
+test "UnicodeData.txt is refused if it loses the line break between A and B" {
+  joined = samples.unicode_data.replace("\n0042;", "0042;")
+  expect refusal(samples_with(:unicode_data, joined)) == "UnicodeData.txt:2"
+}
+
+test "blank fields and a comment may follow a line's last field" {
+  extended = "{samples.special_casing}00DF; 00DF; 1E9E; 1E9E; de; ; # capital; sharp s\n"
+  cases = CaseTable(ucd.rules(samples_with(:special_casing, extended)))
+  expect cases.upper("ß", Language("de")) == "ẞ"
+  expect cases.upper("ß", Language("en")) == "SS"
+}
+
+test "a property file may have more fields" {
+  extended = "{samples.derived_core_properties}094D ; InCB; Linker\n"
+  expect ucd.rules(samples_with(:derived_core_properties, extended)) == ucd.rules(samples)
 }
