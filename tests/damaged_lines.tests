@@ -95,3 +95,58 @@ test "a property file may have more fields" {
   extended = "{samples.derived_core_properties}094D ; InCB; Linker\n"
   expect ucd.rules(samples_with(:derived_core_properties, extended)) == ucd.rules(samples)
 }
+
+// The files that give rules, and how many fields Unicode defines for each.
+const layouts: List<(File, Size)> = [(:unicode_data, 15), (:special_casing, 5), (:case_folding, 3)]
+
+table Field | text: Str  | is_blank: Bool {
+  empty     | ""         | true
+  spaces    | " \t "     | true
+  code      | " 0073"    | false
+  language  | " de"      | false
+  context   | " After_I" | false
+  dash      | "-"        | false
+}
+
+fn bare_lines(file: File) -> List<Text> { sample(file).lines().map(line => "{line.cut('#').0}") }
+
+fn as_file(lines: [Text]) -> Text { "{lines.join("\n")}\n" }
+
+test "nothing after a line's last field is dropped unread" (added: List<Field>, has_comment: Bool) {
+  for (file, field_count) in layouts {
+    for at, line in bare_lines(file) {
+      fields = line.split(';').list().first_items(field_count) + added.map(field => field.text)
+      var lines = bare_lines(file)
+      lines[at] = "{fields.join(";")}{if has_comment { "# a; b" } else { "" }}"
+      contents = as_file(lines)
+      if added.all(field => field.is_blank) {
+        expect ucd.rules(samples_with(file, contents)) == ucd.rules(samples)
+      } else {
+        expect refusal(samples_with(file, contents)) == "{file.file_name}:{at + 1}"
+      }
+    }
+  }
+}
+
+test "no two lines are read as one rule" {
+  (file, _) = each(layouts)
+  for first in bare_lines(file) {
+    for second in bare_lines(file) {
+      contents = "{sample(file)}{first}{second}\n"
+      expect refusal(samples_with(file, contents)) == "{file.file_name}:{bare_lines(file).size + 1}"
+    }
+  }
+}
+
+test "words aren't read from joined lines either" {
+  joined = samples.unicode_data.replace("\n", "")
+  expect ucd.words(samples_with(:unicode_data, "{joined}\n")) fails ucd.InvalidLine { line: 1, .. }
+}
+
+test "a property's line means the same with any further fields" (added: List<Field>) {
+  further = added.map(field => ";{field.text}").join("")
+  for file in [File.derived_core_properties, File.prop_list] {
+    contents = as_file(bare_lines(file).map(line => "{line}{further}"))
+    expect ucd.rules(samples_with(file, contents)) == ucd.rules(samples)
+  }
+}
