@@ -1,7 +1,7 @@
 # Notes
 
 ## Open questions
-None.
+- **Should UnicodeData.txt be allowed a blank sixteenth field?** It is, since only a surplus field with something in it is refused. But most capitals have an empty fifteenth field, so one stray semicolon there can still move a mapping along by a column. `0041;A;Lu;0;L;;;;;;N;;;;0061;` makes A titlecase to a, and not lowercase at all. Unicode's own lines have exactly fifteen fields, so the alternative is to refuse any more in that file.
 
 ## Rules that must always hold
 Converting includes titlecasing.
@@ -17,7 +17,7 @@ Converting includes titlecasing.
 10. Two texts are equal just when they fold alike with the given set and language.
 11. With no ignored set, or an empty one, folding and comparing go by the rules alone, and the option doesn't slow them.
 12. A program that uses the package as README.md shows can be proved and released with no extra step, even if its table is a constant that holds all of Unicode.
-13. A line with a malformed code never becomes a rule.
+13. A line with a malformed code or a surplus field never becomes a rule.
 
 ## Other rules
 - A table is a list of rules, written in code or read from the Unicode Character Database's files.

@@ -36,6 +36,9 @@ const upper_column = 12
 const lower_column = 13
 const title_column = 14
 
+// The mapping's column in CaseFolding.txt.
+const fold_column = 2
+
 // Canonical combining classes.
 const base_class: u8 = 0
 const above_class: u8 = 230
@@ -48,7 +51,7 @@ const turkic_languages: List<Language> = [Language("tr"), Language("az")]
 pub fn rules(files: Files) -> List<Rule> fails InvalidLine {
   claim terminates
 
-  characters = records.parse("UnicodeData.txt", files.unicode_data)
+  characters = records.parse("UnicodeData.txt", files.unicode_data, last_column: title_column)
   derived = records.parse("DerivedCoreProperties.txt", files.derived_core_properties)
   properties = Properties {
     cased: with_property(derived, "Cased"),
@@ -69,7 +72,7 @@ pub fn rules(files: Files) -> List<Rule> fails InvalidLine {
 pub fn words(files: Files) -> Words fails InvalidLine | MissingProperty {
   claim terminates
 
-  characters = records.parse("UnicodeData.txt", files.unicode_data)
+  characters = records.parse("UnicodeData.txt", files.unicode_data, last_column: title_column)
   derived = records.parse("DerivedCoreProperties.txt", files.derived_core_properties)
   digits = characters.filter(record => record.field(category_column) == "Nd")
   letters = with_needed_property(derived, "Cased").union(characters_of(digits))
@@ -81,8 +84,8 @@ pub fn fold_rules(case_folding: Str) -> List<Rule> fails InvalidLine {
   claim terminates
 
   var found = List<Rule>()
-  for record in records.parse("CaseFolding.txt", case_folding) {
-    rule = Rule.fold(record.char(0), record.sequence(2))
+  for record in records.parse("CaseFolding.txt", case_folding, last_column: fold_column) {
+    rule = Rule.fold(record.char(0), record.sequence(fold_column))
 
     // A line with no mapping would otherwise delete its character.
     if rule.to.is_empty() { fail record.error(:too_few_fields) }

@@ -8,6 +8,7 @@ pub data InvalidLine { file: Text, line: Int, problem: Problem }
 
 pub type Problem =
   | too_few_fields
+  | too_many_fields
   | cut_short
   | invalid_field(Text)
   | unknown_condition(Text)
@@ -18,6 +19,7 @@ InvalidLine is Shown {
   fn text(self) -> Text {
     reason = match @problem {
       :too_few_fields => "the line has too few fields"
+      :too_many_fields => "the line has too many fields"
       :cut_short => "the file stops inside this line. If the line is whole, add a line break"
       :invalid_field(field) => "can't read \"{field}\""
       :unknown_condition(word) => "\"{word}\" isn't a language or a known condition"
@@ -33,15 +35,21 @@ InvalidLine is Shown {
 // break after it.
 pub type Record { file: Str, line: Int, fields: List<Str>, is_unfinished: Bool }
 
-// Leaves out blank lines and comments.
-pub fn parse(file: Str, contents: Str) -> List<Record> {
+// Leaves out blank lines and comments. With a `last_column`, any fields after it have to be blank,
+// since a stray semicolon or a lost line break would otherwise give a different rule.
+pub fn parse(file: Str, contents: Str, last_column: Size? = none) -> List<Record> {
   var records = List<Record>()
   lines = contents.lines()
   for index, line in lines {
     (content, comment) = line.cut('#')
     if content.is_blank() { continue }
     is_unfinished = comment is none and index == lines.size - 1 and not contents.ends_with("\n")
-    records.push(Record { file, line: index + 1, fields: content.split(';').list(), is_unfinished })
+    record = Record { file, line: index + 1, fields: content.split(';').list(), is_unfinished }
+    if last_column is some(last) and record.has_text_after(last) {
+      fail record.error(:too_many_fields)
+    }
+
+    records.push(record)
   }
 
   records
@@ -52,6 +60,10 @@ pub fn Record.error(self, take problem: Problem) -> InvalidLine {
 }
 
 pub fn Record.has_field(self, column: Size) -> Bool { column < @fields.size }
+
+fn Record.has_text_after(self, column: Size) -> Bool {
+  @has_field(column) and @fields[column + 1..].any(field => not field.is_blank())
+}
 
 // Refuses a field that may have lost its end, since what's left could be another mapping, or a
 // rule for every language.

@@ -26,7 +26,8 @@ const upper_column = 3
 const conditions_column = 4
 
 pub fn rules(contents: Str, properties: Properties) -> List<Rule> {
-  records.parse("SpecialCasing.txt", contents).flat_map(record => line_rules(record, properties))
+  lines = records.parse("SpecialCasing.txt", contents, last_column: conditions_column)
+  lines.flat_map(record => line_rules(record, properties))
 }
 
 fn line_rules(record: Record, properties: Properties) -> List<Rule> {

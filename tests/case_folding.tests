@@ -32,6 +32,7 @@ fn fold_error(line: Str) -> Text? {
 
 expect fold_error("0041; C") == "CaseFolding.txt:2: the line has too few fields"
 expect fold_error("0041; C;") == "CaseFolding.txt:2: the line has too few fields"
+expect fold_error("0041; C; 0061; 0062;") == "CaseFolding.txt:2: the line has too many fields"
 expect fold_error("0041; X; 0061;") == `CaseFolding.txt:2: can't read "X"`
 
 test "a code that isn't a character is refused" {
