@@ -65,8 +65,10 @@ test "a titlecase mapping that's cut in two is refused, even with no uppercase o
 }
 
 fn cuts(contents: Str) -> List<Text> {
-  file = "{contents}\n"
-  List.filled_by(file.size + 1, size => "{file[..size]}")
+  ["\n", "\r\n", "\r"].flat_map(ending => {
+    file = "{contents}\n".replace("\n", ending)
+    List.filled_by(file.size + 1, size => "{file[..size]}")
+  })
 }
 
 // The sets in a rule's conditions are left out, since they shrink with the lines that are missing.
@@ -94,7 +96,7 @@ test "wherever a file is cut, it gives no rule that the whole file doesn't" {
 }
 
 test "a file of whole lines is read the same with or without its last line break" {
-  ending = each("\n", "\r\n")
+  ending = each("\n", "\r\n", "\r")
   ended = ucd.Files {
     unicode_data: "{whole.unicode_data}{ending}",
     special_casing: "{whole.special_casing}{ending}",

@@ -2,7 +2,7 @@
 
 import lettercase { CaseTable, Language }
 import lettercase/ucd
-import ./sample_files { samples }
+import ./sample_files { File, refusal, sample, samples, samples_with }
 
 fn with_lone_crs(contents: Str) -> Text { "# A comment\n{contents}".replace("\n", "\r") }
 
@@ -24,4 +24,47 @@ test "files whose lines end in a lone CR keep their rules" {
 test "a refusal counts LF, CR LF and CR as one line break each" {
   contents = "# note\n0041; C; 0061;\n0042; C; 62;\n".replace("\n", each("\n", "\r\n", "\r"))
   expect ucd.fold_rules(contents) fails ucd.InvalidLine { file: "CaseFolding.txt", line: 3, .. }
+}
+
+table Ending | text: Str {
+  lf         | "\n"
+  cr_lf      | "\r\n"
+  cr         | "\r"
+}
+
+table Filler | text: Str {
+  empty      | ""
+  blank      | " "
+  comment    | "# 0042; C; 0062;"
+}
+
+// Ends each line in the next of the endings, and starts on them again when they run out.
+fn joined(lines: [Str], endings: [Ending]) -> Text {
+  var contents = ""
+  for at, line in lines {
+    contents.add(line)
+
+    // An LF directly after a CR would be the second half of one line break.
+    ending = endings[at % endings.size]
+    contents.add(if ending == :lf and contents.ends_with("\r") { "\r\n" } else { ending.text })
+  }
+
+  contents
+}
+
+test "any mix of line breaks gives the same rules and line numbers" (
+  first: Ending,
+  others: List<Ending>,
+  fillers: List<Filler>,
+) {
+  endings = [first] + others
+  byte_order_mark = each("", "\u{feff}")
+  for file in File.all {
+    lines = sample(file).lines().flat_map(line => fillers.map(filler => filler.text) + [line])
+    contents = "{byte_order_mark}{joined(lines, endings)}"
+    expect ucd.rules(samples_with(file, contents)) == ucd.rules(samples)
+
+    damaged = joined(lines + ["0041"], endings)
+    expect refusal(samples_with(file, damaged)) == "{file.file_name}:{lines.size + 1}"
+  }
 }
