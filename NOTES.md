@@ -18,6 +18,7 @@ Converting includes titlecasing.
 11. With no ignored set, or an empty one, folding and comparing go by the rules alone, and the option doesn't slow them.
 12. A program that uses the package as README.md shows can be proved and released with no extra step, even if its table is a constant that holds all of Unicode.
 13. A line with a malformed code or a surplus field never becomes a rule.
+14. Undamaged files give the same rules whether their lines end in LF, CR LF or CR.
 
 ## Other rules
 - A table is a list of rules, written in code or read from the Unicode Character Database's files.
@@ -32,7 +33,7 @@ Converting includes titlecasing.
 - Language tags ignore case, and treat `_` as `-`. An empty tag is the general language. Whatever follows a `.` or an `@` is dropped unread, so the list `en_US.UTF-8,tr_TR.UTF-8` is read as `en-US`.
 - Aliases aren't resolved, so `tur` and `Turkish_Turkey.1254` silently get the general rules. `de-CH` doesn't cover `de-Latn-CH`.
 - Unicode's files give full folding. Their Turkic folds apply to `tr` and `az`.
-- A Unicode file that has lost whole lines is read as an excerpt, so a download that stopped at a line's end or in a comment silently loses rules. A file whose lines end in a lone CR is read as one line.
+- A Unicode file that has lost whole lines is read as an excerpt, so a download that stopped at a line's end or in a comment silently loses rules.
 - A code is checked only where it's read. So a malformed one passes in a line that gives nothing, such as one for a property that isn't used.
 - A line of SpecialCasing.txt is refused if it has an unknown context, two languages, or a context whose property no character has. So is one that stops before its uppercase mapping: an empty mapping needs its closing semicolon.
 - A file that stops in a mapping, or where conditions could follow, is refused as cut short. So the last line of an excerpt should end with a comment or a line break.

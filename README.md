@@ -51,6 +51,7 @@ fn main() {
 
 `ucd.rules` returns a list, so you can add your own rules to its end, though a standard rule with conditions still beats one of yours without. If you only fold, `ucd.fold_rules` needs just CaseFolding.txt. Both fail with an `InvalidLine` that names the file and the line. A file that has lost whole lines is taken for an excerpt, so check that your download is complete.
 
+- **A line** ends in LF, CR LF or a lone CR.
 - **A code** has four to six hexadecimal digits, and any other is refused.
 - **A line's last field** is the fifteenth in UnicodeData.txt, the conditions in SpecialCasing.txt, and the mapping in CaseFolding.txt. A line with anything but blanks in a later field is refused. So if Unicode adds a field to one of those files, this package will need an update to read it. The two property files may have any number of fields.
 
@@ -166,7 +167,7 @@ These hold for every table, text, language and set to ignore.
 The proofs take a table's rules as given, and don't say that they're right for any language. A tag of plain ASCII letters, such as `TR`, is proved to be read correctly. For a longer one, such as `tr-TR`, only its number of parts is proved, so it's only tested that it gets the Turkish rules.
 
 ## What's only tested
-- **The rules that come from Unicode's files,** including which characters count as letters and marks. The five contexts are compared with a model of the standard, on every four-character text of twelve sample characters. A table of all of Unicode is compared with the `unicode` library, in the general language. That library has only simple titlecase mappings, so the special ones have examples, as do Turkish, Azerbaijani and Lithuanian. Sample files are cut at every byte, and never give a rule that the whole file lacks. Each of their codes is tried at every length up to nine digits, and each line with extra fields. The tests use excerpts and generated files, and not Unicode's own downloads.
+- **The rules that come from Unicode's files,** including which characters count as letters and marks. The five contexts are compared with a model of the standard, on every four-character text of twelve sample characters. A table of all of Unicode is compared with the `unicode` library, in the general language. That library has only simple titlecase mappings, so the special ones have examples, as do Turkish, Azerbaijani and Lithuanian. Sample files are cut at every byte, and never give a rule that the whole file lacks. Each of their codes is tried at every length up to nine digits, and each line with extra fields and each kind of line break. The tests use excerpts and generated files, and not Unicode's own downloads.
 - **That titlecase rules never get a table refused.**
 - **The rest of reading a language tag,** against a model.
 - **Speed,** on long runs of accents, on many short words, on a million lines with ignored characters, and in building tables of hundreds of languages.

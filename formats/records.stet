@@ -39,7 +39,7 @@ pub type Record { file: Str, line: Int, fields: List<Str>, is_unfinished: Bool }
 // since a stray semicolon or a lost line break would otherwise give a different rule.
 pub fn parse(file: Str, contents: Str, last_column: Size? = none) -> List<Record> {
   var records = List<Record>()
-  lines = contents.lines()
+  lines = split_lines(contents)
   for index, line in lines {
     (content, comment) = line.cut('#')
     if content.is_blank() { continue }
@@ -53,6 +53,17 @@ pub fn parse(file: Str, contents: Str, last_column: Size? = none) -> List<Record
   }
 
   records
+}
+
+// A line ends in LF, CR LF or a lone CR. A lone CR at the end of the file leaves an empty last
+// line.
+fn split_lines(contents: Str) -> List<Str> {
+  var lines = List<Str>()
+  for stretch in contents.lines() {
+    for line in stretch.split('\r') { lines.push(line) }
+  }
+
+  lines
 }
 
 pub fn Record.error(self, take problem: Problem) -> InvalidLine {
