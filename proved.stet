@@ -295,5 +295,7 @@ pub proof fn titlecase_rules_change_no_loose_fold(
   spec first = Request { operation: :fold, language, chars: without(decoded(text.bytes), ignoring) }
   spec second = Request { ..first, chars: without(decoded(plain.one_pass(text.bytes)), ignoring) }
   prefix_ignores_titles(before, titles, after, first, first.chars.size)
+
+  // The prover can find this step, which is kept to show that the second pass is like the first.
   prefix_ignores_titles(before, titles, after, second, second.chars.size)
 }
