@@ -1,4 +1,5 @@
 # Reviews
+Bugs 1 to 4 have since been fixed, and so has the loss of rules from files with lone CRs. The owner has kept the second fold, and left the other points as they are.
 
 ## 2027-01-08, at 2292b89
 No conversion gave a wrong answer, but a program that uses the package can't be released.
