@@ -1,5 +1,6 @@
 import lettercase { CaseTable, Language }
 import lettercase/ucd
+import ./support/failures { failure_of }
 
 const case_folding = """
   # <code>; <status>; <mapping>; # <name>
@@ -25,17 +26,18 @@ test "a byte order mark and Windows line endings make no difference" {
     == ucd.fold_rules(case_folding)
 }
 
-fn fold_error(line: Str) -> Text? {
-  _ = ucd.fold_rules("# A comment\n{line}\n") catch error { return "{error}" }
-  none
+test "a damaged line of CaseFolding.txt is refused with its reason" {
+  (line, reason) = each(
+    ("0041; C", "the line has too few fields"),
+    ("0041; C;", "the line has too few fields"),
+    ("0041; C; 0061; 0062;", "the line has too many fields"),
+    ("0041; X; 0061;", `can't read "X"`),
+  )
+  expect failure_of(() => ucd.fold_rules("# A comment\n{line}\n")) == "CaseFolding.txt:2: {reason}"
 }
-
-expect fold_error("0041; C") == "CaseFolding.txt:2: the line has too few fields"
-expect fold_error("0041; C;") == "CaseFolding.txt:2: the line has too few fields"
-expect fold_error("0041; C; 0061; 0062;") == "CaseFolding.txt:2: the line has too many fields"
-expect fold_error("0041; X; 0061;") == `CaseFolding.txt:2: can't read "X"`
 
 test "a code that isn't a character is refused" {
   code = each("D800", "110000", "100000041", "FFFFFFFFFFFFFFFFFF", "-41", "U+41")
-  expect fold_error("0041; C; {code};") == "CaseFolding.txt:2: can't read \"{code}\""
+  expect failure_of(() => ucd.fold_rules("# A comment\n0041; C; {code};\n"))
+    == "CaseFolding.txt:2: can't read \"{code}\""
 }

@@ -2,6 +2,7 @@
 
 import lettercase { Rule }
 import lettercase/ucd
+import ./support/failures { failure_of }
 
 // These lines are laid out as in the real files.
 const unicode_data = """
@@ -36,8 +37,7 @@ const whole = ucd.Files {
 
 test "a Turkish line that's cut before its language doesn't become a general rule" {
   cut = ucd.Files { ..whole, special_casing: "0049; 0131; 0049; 0049;" }
-  message = "{ucd.rules(cut).size} rules" catch error { "{error}" }
-  expect message
+  expect failure_of(() => ucd.rules(cut))
     == "SpecialCasing.txt:1: the file stops inside this line. If the line is whole, add a line break"
 }
 

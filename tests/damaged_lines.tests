@@ -2,7 +2,7 @@
 
 import lettercase { CaseTable, Language }
 import lettercase/ucd
-import ./sample_files { File, refusal, sample, samples, samples_with }
+import ./support/sample_files { File, refused_at, sample, samples, samples_with }
 
 test "a code that's too short or too long is refused" {
   (file, line) = each(
@@ -14,7 +14,8 @@ test "a code that's too short or too long is refused" {
     (File.unicode_data, "0074;LATIN SMALL LETTER T;Ll;0;L;;;;;N;;;0054;;005"),
     (File.derived_core_properties, "041..005A ; Cased"),
   )
-  expect refusal(samples_with(file, "# A comment\n{line}\n{sample(file)}")) == "{file.file_name}:2"
+  expect refused_at(samples_with(file, "# A comment\n{line}\n{sample(file)}"))
+    == "{file.file_name}:2"
 }
 
 test "a code may have five or six digits" {
@@ -55,17 +56,17 @@ test "wherever a code is read, it means the same with four to six digits, and ha
       spelling = number.hex(width)
       contents = "{before}{spelling}{after}"
       if spelling.size is 4 | 5 | 6 {
-        expect refusal(samples_with(file, contents)) is none
+        expect refused_at(samples_with(file, contents)) is none
         expect ucd.rules(samples_with(file, contents)) == ucd.rules(samples)
       } else {
-        expect refusal(samples_with(file, contents)) == "{file.file_name}:{line}"
+        expect refused_at(samples_with(file, contents)) == "{file.file_name}:{line}"
       }
     }
 
     // Nothing but a digit makes up a code's length.
     for prefix in ["+", "-", "_", "0x", "U+", "0 "] {
       contents = "{before}{prefix}{number.hex(3)}{after}"
-      expect refusal(samples_with(file, contents)) == "{file.file_name}:{line}"
+      expect refused_at(samples_with(file, contents)) == "{file.file_name}:{line}"
     }
   }
 }
@@ -76,12 +77,13 @@ test "a line with too many fields is refused" {
     (File.special_casing, "00DF; 00DF; 1E9E; 1E9E; ; de;"),
     (File.special_casing, "0307; 0307; ; ; lt; After_Soft_Dotted;"),
   )
-  expect refusal(samples_with(file, "# A comment\n{line}\n{sample(file)}")) == "{file.file_name}:2"
+  expect refused_at(samples_with(file, "# A comment\n{line}\n{sample(file)}"))
+    == "{file.file_name}:2"
 }
 
 test "UnicodeData.txt is refused if it loses the line break between A and B" {
   joined = samples.unicode_data.replace("\n0042;", "0042;")
-  expect refusal(samples_with(:unicode_data, joined)) == "UnicodeData.txt:2"
+  expect refused_at(samples_with(:unicode_data, joined)) == "UnicodeData.txt:2"
 }
 
 test "blank fields and a comment may follow a line's last field" {
@@ -122,7 +124,7 @@ test "nothing after a line's last field is dropped unread" (added: List<Field>, 
       if added.all(field => field.is_blank) {
         expect ucd.rules(samples_with(file, contents)) == ucd.rules(samples)
       } else {
-        expect refusal(samples_with(file, contents)) == "{file.file_name}:{at + 1}"
+        expect refused_at(samples_with(file, contents)) == "{file.file_name}:{at + 1}"
       }
     }
   }
@@ -133,7 +135,8 @@ test "no two lines are read as one rule" {
   for first in bare_lines(file) {
     for second in bare_lines(file) {
       contents = "{sample(file)}{first}{second}\n"
-      expect refusal(samples_with(file, contents)) == "{file.file_name}:{bare_lines(file).size + 1}"
+      expect refused_at(samples_with(file, contents))
+        == "{file.file_name}:{bare_lines(file).size + 1}"
     }
   }
 }

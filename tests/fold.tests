@@ -1,4 +1,5 @@
 import lettercase { CaseTable, CharSet, Condition, Language, Rule }
+import ./support/failures { failure_of }
 
 const turkish = Language("tr")
 
@@ -10,11 +11,6 @@ fn sample() -> CaseTable {
     Rule.fold('I', "ı").only_in(turkish),
     Rule.fold('İ', "i").only_in(turkish),
   ])
-}
-
-fn refusal(take rules: List<Rule>) -> Text? {
-  _ = CaseTable(rules) catch error { return "{error}" }
-  none
 }
 
 expect sample().fold("ISß!") == "isss!"
@@ -35,7 +31,7 @@ test "folding doesn't fall back on lowercase rules" {
 }
 
 test "a fold whose result would fold again is refused" {
-  expect refusal([Rule.fold('ẞ', "ß"), Rule.fold('ß', "ss")])
+  expect failure_of(() => CaseTable([Rule.fold('ẞ', "ß"), Rule.fold('ß', "ss")]))
     == `'ẞ' (U+1E9E) folds to "ß" and then to "ss"`
   expect CaseTable([Rule.fold('a', "aa")]) fails :chain(_)
   expect CaseTable([Rule.fold('a', "xb"), Rule.fold('b', "")]) fails :chain(_)
@@ -44,7 +40,8 @@ test "a fold whose result would fold again is refused" {
 test "a chain in just one language is refused, until that language overrides its start" {
   german = Language("de")
   rules: List<Rule> = [Rule.fold('Ä', "ä"), Rule.fold('ä', "ae").only_in(german)]
-  expect refusal(rules) == `'Ä' (U+00C4) folds to "ä" and then to "ae" in language de`
+  expect failure_of(() => CaseTable(rules))
+    == `'Ä' (U+00C4) folds to "ä" and then to "ae" in language de`
 
   mended = CaseTable(rules + [Rule.fold('Ä', "ae").only_in(german)])
   expect mended.fold("Ää", german) == "aeae"
@@ -52,10 +49,10 @@ test "a chain in just one language is refused, until that language overrides its
 }
 
 test "rules of different languages don't form a chain" {
-  expect refusal([
+  expect failure_of(() => CaseTable([
     Rule.fold('a', "b").only_in(turkish),
     Rule.fold('b', "a").only_in(Language("de")),
-  ]) is none
+  ])) is none
 }
 
 test "a language can turn a fold off, by folding a character to itself" {
@@ -65,7 +62,8 @@ test "a language can turn a fold off, by folding a character to itself" {
 
 test "a fold with a condition is refused" {
   rule = Rule.fold('a', "b").when([Condition.followed_by(CharSet.of("b"))])
-  expect refusal([rule]) == "the fold rule for 'a' (U+0061) can't have conditions"
+  expect failure_of(() => CaseTable([rule]))
+    == "the fold rule for 'a' (U+0061) can't have conditions"
 }
 
 test "a fold may produce a character that folds, if the result as a whole is stable" {

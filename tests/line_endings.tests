@@ -2,7 +2,7 @@
 
 import lettercase { CaseTable, Language }
 import lettercase/ucd
-import ./sample_files { File, refusal, sample, samples, samples_with }
+import ./support/sample_files { File, refused_at, sample, samples, samples_with }
 
 fn with_lone_crs(contents: Str) -> Text { "# A comment\n{contents}".replace("\n", "\r") }
 
@@ -65,6 +65,6 @@ test "any mix of line breaks gives the same rules and line numbers" (
     expect ucd.rules(samples_with(file, contents)) == ucd.rules(samples)
 
     damaged = joined(lines + ["0041"], endings)
-    expect refusal(samples_with(file, damaged)) == "{file.file_name}:{lines.size + 1}"
+    expect refused_at(samples_with(file, damaged)) == "{file.file_name}:{lines.size + 1}"
   }
 }

@@ -1,6 +1,7 @@
 // Five small files that are laid out as Unicode's own, for tests that edit one of them.
 
 import lettercase/ucd
+import ./failures { failure_of }
 
 pub table File            | file_name: Str {
   unicode_data            | "UnicodeData.txt"
@@ -86,13 +87,7 @@ pub fn samples_with(file: File, contents: Str) -> ucd.Files {
 }
 
 // Says where reading the rules and then the words fails, as in `CaseFolding.txt:3`.
-pub fn refusal(files: ucd.Files) -> Text? {
-  {
-    _ = ucd.rules(files)
-    _ = ucd.words(files)
-  } catch ucd.InvalidLine(error) {
-    return "{error.file}:{error.line}"
-  }
-
-  none
+pub fn refused_at(files: ucd.Files) -> Text? {
+  message = try failure_of(() => (ucd.rules(files), ucd.words(files)))
+  message.cut_text(": ").0
 }
