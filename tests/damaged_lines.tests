@@ -2,7 +2,7 @@
 
 import lettercase { CaseTable, Language }
 import lettercase/ucd
-import ./support/sample_files { File, refused_at, sample, samples, samples_with }
+import ./support/sample_files { File, bare_lines, refused_at, sample, samples, samples_with }
 
 test "a code that's too short or too long is refused" {
   (file, line) = each(
@@ -109,8 +109,6 @@ table Field | text: Str  | is_blank: Bool {
   context   | " After_I" | false
   dash      | "-"        | false
 }
-
-fn bare_lines(file: File) -> List<Text> { sample(file).lines().map(line => "{line.cut('#').0}") }
 
 fn as_file(lines: [Text]) -> Text { "{lines.join("\n")}\n" }
 

@@ -11,16 +11,19 @@ pub table File            | file_name: Str {
   prop_list               | "PropList.txt"
 }
 
+// The dot above comes first, since the More_Above line below would get every cut before it refused.
+// The last line has no uppercase or titlecase mapping, so it's whole without its line break.
 const unicode_data = """
-  0031;DIGIT ONE;Nd;0;EN;;1;1;1;N;;;;;
+  0307;COMBINING DOT ABOVE;Mn;230;NSM;;;;;N;NON-SPACING DOT ABOVE;;;;
   0041;LATIN CAPITAL LETTER A;Lu;0;L;;;;;N;;;;0061;
   0042;LATIN CAPITAL LETTER B;Lu;0;L;;;;;N;;;;0062;
   0049;LATIN CAPITAL LETTER I;Lu;0;L;;;;;N;;;;0069;
   0061;LATIN SMALL LETTER A;Ll;0;L;;;;;N;;;0041;;0041
-  0307;COMBINING DOT ABOVE;Mn;230;NSM;;;;;N;NON-SPACING DOT ABOVE;;;;
+  0031;DIGIT ONE;Nd;0;EN;;1;1;1;N;;;;;
   0323;COMBINING DOT BELOW;Mn;220;NSM;;;;;N;NON-SPACING DOT BELOW;;;;
   03A3;GREEK CAPITAL LETTER SIGMA;Lu;0;L;;;;;N;;;;03C3;
   10428;DESERET SMALL LETTER LONG I;Ll;0;L;;;;;N;;;10400;;10400
+  10400;DESERET CAPITAL LETTER LONG I;Lu;0;L;;;;;N;;;;10428;
 
   """
 
@@ -35,6 +38,7 @@ const special_casing = """
 
 const case_folding = """
   0041; C; 0061; # LATIN CAPITAL LETTER A
+  0049; C; 0069; # LATIN CAPITAL LETTER I
   0049; T; 0131; # LATIN CAPITAL LETTER I
   00DF; F; 0073 0073; # LATIN SMALL LETTER SHARP S
   1E9E; S; 00DF; # LATIN CAPITAL LETTER SHARP S
@@ -73,6 +77,11 @@ pub fn sample(file: File) -> Str {
     :derived_core_properties => derived_core_properties
     :prop_list => prop_list
   }
+}
+
+// A sample's lines, without their comments.
+pub fn bare_lines(file: File) -> List<Text> {
+  sample(file).lines().map(line => "{line.cut('#').0}")
 }
 
 // The samples, with one of them replaced.
