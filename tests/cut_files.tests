@@ -29,6 +29,11 @@ test "a titlecase mapping that's cut in two is refused, even with no uppercase o
   expect ucd.rules(cut) fails ucd.InvalidLine { line: 1, problem: :cut_short, .. }
 }
 
+test "words aren't read from a line that stops in its category" {
+  cut = samples_with(:unicode_data, "0031;DIGIT ONE;N")
+  expect ucd.words(cut) fails ucd.InvalidLine { problem: :cut_short, .. }
+}
+
 fn cuts(contents: Str) -> List<Text> {
   ["\n", "\r\n", "\r"].flat_map(ending => {
     file = contents.replace("\n", ending)

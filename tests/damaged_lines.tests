@@ -2,7 +2,10 @@
 
 import lettercase { CaseTable, Language }
 import lettercase/ucd
+import ./support/failures { failure_of }
 import ./support/sample_files { File, bare_lines, refused_at, sample, samples, samples_with }
+
+// Codes
 
 test "a code that's too short or too long is refused" {
   (file, line) = each(
@@ -21,6 +24,27 @@ test "a code that's too short or too long is refused" {
 test "a code may have five or six digits" {
   expect CaseTable(ucd.fold_rules("10400; C; 10428;")).fold("\u{10400}") == "\u{10428}"
   expect CaseTable(ucd.fold_rules("000049; C; 000069;")).fold("I") == "i"
+}
+
+test "a code that isn't a character is refused" {
+  code = each("D800", "110000", "100000041", "FFFFFFFFFFFFFFFFFF", "-41", "U+41")
+  expect failure_of(() => ucd.fold_rules("# A comment\n0041; C; {code};\n"))
+    == "CaseFolding.txt:2: can't read \"{code}\""
+}
+
+test "a damaged titlecase mapping is refused" {
+  code = each("00G5", "D800", "110000")
+  (file, line) = each(
+    (File.special_casing, "00DF; 00DF; 0053 {code}; 0053 0053;\n"),
+    (File.unicode_data, "01C4;;Lu;0;L;;;;;N;;;;01C6;{code}\n"),
+  )
+  expect failure_of(() => ucd.rules(samples_with(file, line)))
+    == "{file.file_name}:1: can't read \"{code}\""
+}
+
+test "a damaged digit's line is refused" {
+  damaged = samples_with(:unicode_data, "003G;;Nd;0;EN;;1;1;1;N;;;;;\n")
+  expect failure_of(() => ucd.words(damaged)) == `UnicodeData.txt:1: can't read "003G"`
 }
 
 // One of a file's codes, with all of the file that comes before and after it.
@@ -70,6 +94,8 @@ test "wherever a code is read, it means the same with four to six digits, and ha
     }
   }
 }
+
+// Surplus fields
 
 test "a line with too many fields is refused" {
   (file, line) = each(
@@ -150,4 +176,48 @@ test "a property's line means the same with any further fields" (added: List<Fie
     contents = as_file(bare_lines(file).map(line => "{line}{further}"))
     expect ucd.rules(samples_with(file, contents)) == ucd.rules(samples)
   }
+}
+
+// Missing and unreadable fields
+
+test "a damaged line is reported with its file" {
+  (file, line, reason) = each(
+    (File.unicode_data, "0041;A;Lu;0;L", "the line has too few fields"),
+    (File.unicode_data, "0041;A;Lu;256;L;;;;;N;;;;;", `can't read "256"`),
+    (File.prop_list, "006A..0069; Soft_Dotted", `can't read "006A..0069"`),
+  )
+  expect failure_of(() => ucd.rules(samples_with(file, line))) == "{file.file_name}:1: {reason}"
+}
+
+test "a line with no titlecase column is refused" {
+  line = "0041;;Lu;0;L;;;;;N;;;{each("0041;", ";0061")}\n"
+  expect failure_of(() => ucd.rules(samples_with(:unicode_data, line)))
+    == "UnicodeData.txt:1: the line has too few fields"
+}
+
+test "a line that stops before its uppercase mapping is refused" {
+  line = each("00DF; 00DF; 0053 0073;\n", "00DF; 00DF; 0053 0073; # SHARP S")
+  expect failure_of(() => ucd.rules(samples_with(:special_casing, line)))
+    == "SpecialCasing.txt:1: the line has too few fields"
+}
+
+test "an unknown context isn't taken for a language" {
+  word = each("Final_Sigm", "After_J", "Not_Final", "Not_tr", "t!", "t", "More_Abov")
+  expect failure_of(() => ucd.rules(samples_with(:special_casing, "0049; 0131; ; ; {word};")))
+    == "SpecialCasing.txt:1: \"{word}\" isn't a language or a known condition"
+}
+
+test "a line has at most one language" {
+  expect failure_of(() => ucd.rules(samples_with(:special_casing, "0049; 0131; ; ; tr az;")))
+    == `SpecialCasing.txt:1: "az" is a second language, and needs a line of its own`
+}
+
+test "a damaged line of CaseFolding.txt is refused with its reason" {
+  (line, reason) = each(
+    ("0041; C", "the line has too few fields"),
+    ("0041; C;", "the line has too few fields"),
+    ("0041; C; 0061; 0062;", "the line has too many fields"),
+    ("0041; X; 0061;", `can't read "X"`),
+  )
+  expect failure_of(() => ucd.fold_rules("# A comment\n{line}\n")) == "CaseFolding.txt:2: {reason}"
 }

@@ -21,6 +21,11 @@ test "files whose lines end in a lone CR keep their rules" {
   expect cases.title("ABBA", ucd.words(files)) == "Abba"
 }
 
+test "a byte order mark and Windows line endings make no difference" {
+  contents = "# A comment\n\n{samples.case_folding}"
+  expect ucd.fold_rules("\u{feff}{contents.replace("\n", "\r\n")}") == ucd.fold_rules(contents)
+}
+
 test "a refusal counts LF, CR LF and CR as one line break each" {
   contents = "# note\n0041; C; 0061;\n0042; C; 62;\n".replace("\n", each("\n", "\r\n", "\r"))
   expect ucd.fold_rules(contents) fails ucd.InvalidLine { file: "CaseFolding.txt", line: 3, .. }

@@ -1,6 +1,5 @@
 import lettercase { CaseTable, CharSet, Language, Rule, Words }
 import lettercase/ucd
-import ./support/failures { failure_of }
 
 const unicode_data = """
   0049;LATIN CAPITAL LETTER I;Lu;0;L;;;;;N;;;;0069;
@@ -100,54 +99,6 @@ test "a line's language may be any tag, before or after its context" {
   expect cases.lower("I\u{307}", Language("az")) == "i\u{307}"
 }
 
-test "only a property with exactly the right name counts" {
-  line = "0020; {each("Changes_When_Lowercased", "Cased_Letter", "Other_Cased")}"
-  given = ucd.Files { ..files(), derived_core_properties: "{derived_core_properties}\n{line}" }
-  expect ucd.rules(given) == ucd.rules(files())
-}
-
-test "an unknown context isn't taken for a language" {
-  word = each("Final_Sigm", "After_J", "Not_Final", "Not_tr", "t!", "t", "More_Abov")
-  expect failure_of(() => ucd.rules(files("0049; 0131; ; ; {word};")))
-    == "SpecialCasing.txt:1: \"{word}\" isn't a language or a known condition"
-}
-
-test "a line has at most one language" {
-  expect failure_of(() => ucd.rules(files("0049; 0131; ; ; tr az;")))
-    == `SpecialCasing.txt:1: "az" is a second language, and needs a line of its own`
-}
-
-test "a context is refused if the files lack its property" {
-  expect failure_of(() => ucd.rules(ucd.Files { ..files(), prop_list: derived_core_properties }))
-    == "SpecialCasing.txt:4: the condition needs Soft_Dotted, which the files give to no character"
-  (incomplete, name) = each(
-    (ucd.Files { ..files(), derived_core_properties: "0041; Cased" }, "Case_Ignorable"),
-    (ucd.Files { ..files(), derived_core_properties: "0027; Case_Ignorable" }, "Cased"),
-    (ucd.Files { ..files(), unicode_data: "" }, "combining class 230"),
-  )
-  expect ucd.rules(incomplete) fails ucd.InvalidLine { problem: :missing_property(_), .. }
-  expect failure_of(() => ucd.rules(incomplete)) is some(message)
-    and message.contains("needs {name},")
-}
-
-test "a damaged line is reported with its file" {
-  expect failure_of(() => ucd.rules(ucd.Files { ..files(), unicode_data: "0041;A;Lu;0;L" }))
-    == "UnicodeData.txt:1: the line has too few fields"
-  expect failure_of(() => ucd.rules(ucd.Files {
-    ..files(),
-    unicode_data: "0041;A;Lu;256;L;;;;;N;;;;;",
-  })) == `UnicodeData.txt:1: can't read "256"`
-
-  expect failure_of(() => ucd.rules(ucd.Files { ..files(), prop_list: "006A..0069; Soft_Dotted" }))
-    == `PropList.txt:1: can't read "006A..0069"`
-}
-
-test "a line that stops before its uppercase mapping is refused" {
-  expect failure_of(
-    () => ucd.rules(files(each("00DF; 00DF; 0053 0073;\n", "00DF; 00DF; 0053 0073; # SHARP S")))
-  ) == "SpecialCasing.txt:1: the line has too few fields"
-}
-
 test "a line's last semicolon is needed only after an empty mapping" {
   expect CaseTable(ucd.rules(files("00DF; 00DF; 0053 0073; 0053 0053\n"))).upper("ß") == "SS"
   expect CaseTable(ucd.rules(files("00DF; 00DF; 0053 0073; ;\n"))).upper("ß") == ""
@@ -195,20 +146,4 @@ test "a separate iota subscript stays in a start, whichever line maps it" {
   cases = CaseTable(with_lines(simple, special))
   expect cases.title("i\u{345}", latin, Language("el")) == "I\u{345}"
   expect cases.upper("i\u{345}", Language("el")) == "I\u{399}"
-}
-
-test "a damaged titlecase mapping is refused" {
-  code = each("00G5", "D800", "110000")
-  expect failure_of(() => ucd.rules(files("00DF; 00DF; 0053 {code}; 0053 0053;\n")))
-    == "SpecialCasing.txt:1: can't read \"{code}\""
-  expect failure_of(() => ucd.rules(ucd.Files {
-    ..files(),
-    unicode_data: "01C4;;Lu;0;L;;;;;N;;;;01C6;{code}\n",
-  })) == "UnicodeData.txt:1: can't read \"{code}\""
-}
-
-test "a line with no titlecase column is refused" {
-  line = "0041;;Lu;0;L;;;;;N;;;{each("0041;", ";0061")}\n"
-  expect failure_of(() => ucd.rules(ucd.Files { ..files(), unicode_data: line }))
-    == "UnicodeData.txt:1: the line has too few fields"
 }

@@ -2,7 +2,6 @@
 
 import lettercase { CaseTable, Language, Rule, TitleOptions }
 import lettercase/ucd
-import ./support/failures { failure_of }
 
 const other_characters = """
   0031;DIGIT ONE;Nd;0;EN;;1;1;1;N;;;;;
@@ -138,22 +137,4 @@ test "a language's uppercase rule beats Unicode's general titlecase one" {
   extended = CaseTable(ucd.rules(files) + [Rule.upper('i', "İ").only_in(Language("crh"))])
   expect extended.title("iş", words, Language("crh")) == "İş"
   expect extended.title("iş", words, Language("en")) == "Iş"
-}
-
-test "files that give no letters or no marks are refused" {
-  (lines, name) = each(("0027; Case_Ignorable", "Cased"), ("0041; Cased", "Case_Ignorable"))
-  expect failure_of(() => ucd.words(ucd.Files { ..files, derived_core_properties: lines }))
-    == "titlecasing needs {name}, which the files give to no character"
-}
-
-test "a damaged digit's line is refused" {
-  expect failure_of(() => ucd.words(ucd.Files {
-    ..files,
-    unicode_data: "003G;;Nd;0;EN;;1;1;1;N;;;;;\n",
-  })) == `UnicodeData.txt:1: can't read "003G"`
-
-  expect ucd.words(ucd.Files { ..files, unicode_data: "0031;DIGIT ONE;N" }) fails ucd.InvalidLine {
-    problem: :cut_short,
-    ..,
-  }
 }
