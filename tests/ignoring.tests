@@ -1,23 +1,8 @@
 // Folds and compares with a set of characters to ignore, mostly by an excerpt of CaseFolding.txt.
 
 import lettercase { CaseTable, CharSet, Language, Rule }
-import lettercase/ucd
+import ./support/excerpt { cases }
 
-const other_letters = """
-  0049; T; 0131; # LATIN CAPITAL LETTER I
-  00C9; C; 00E9; # LATIN CAPITAL LETTER E WITH ACUTE
-  00DF; F; 0073 0073; # LATIN SMALL LETTER SHARP S
-  0130; F; 0069 0307; # LATIN CAPITAL LETTER I WITH DOT ABOVE
-  0130; T; 0069; # LATIN CAPITAL LETTER I WITH DOT ABOVE
-  """
-
-fn ascii_letters() -> Text {
-  var lines = ""
-  for code in 0x41..=0x5a { lines.add("{code.hex(4)}; C; {(code + 0x20).hex(4)};\n") }
-  lines
-}
-
-const cases = CaseTable(ucd.fold_rules("{ascii_letters()}{other_letters}"))
 const turkish = Language("tr")
 const invisible = CharSet.of("\u{ad}\u{200d}")
 const accents = CharSet.range('\u{300}', '\u{36f}')

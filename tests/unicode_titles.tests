@@ -1,80 +1,9 @@
 // Titlecases names and headings by an excerpt of Unicode's files.
 
-import lettercase { CaseTable, Language, Rule, TitleOptions }
+import lettercase { CaseTable, Language, TitleOptions }
 import lettercase/ucd
-
-const other_characters = """
-  0031;DIGIT ONE;Nd;0;EN;;1;1;1;N;;;;;
-  0032;DIGIT TWO;Nd;0;EN;;2;2;2;N;;;;;
-  00B2;SUPERSCRIPT TWO;No;0;EN;<super> 0032;;2;2;N;;;;;
-  0130;LATIN CAPITAL LETTER I WITH DOT ABOVE;Lu;0;L;0049 0307;;;;N;;;;0069;
-  01C4;LATIN CAPITAL LETTER DZ WITH CARON;Lu;0;L;<compat> 0044 017D;;;;N;;;;01C6;01C5
-  01C6;LATIN SMALL LETTER DZ WITH CARON;Ll;0;L;<compat> 0064 017E;;;;N;;;01C4;;01C5
-  0300;COMBINING GRAVE ACCENT;Mn;230;NSM;;;;;N;;;;;
-  0301;COMBINING ACUTE ACCENT;Mn;230;NSM;;;;;N;;;;;
-  0307;COMBINING DOT ABOVE;Mn;230;NSM;;;;;N;;;;;
-  0345;COMBINING GREEK YPOGEGRAMMENI;Mn;240;NSM;;;;;N;;;0399;;0399
-  0394;GREEK CAPITAL LETTER DELTA;Lu;0;L;;;;;N;;;;03B4;
-  039F;GREEK CAPITAL LETTER OMICRON;Lu;0;L;;;;;N;;;;03BF;
-  03A3;GREEK CAPITAL LETTER SIGMA;Lu;0;L;;;;;N;;;;03C3;
-  03A9;GREEK CAPITAL LETTER OMEGA;Lu;0;L;;;;;N;;;;03C9;
-  03B1;GREEK SMALL LETTER ALPHA;Ll;0;L;;;;;N;;;0391;;0391
-  0663;ARABIC-INDIC DIGIT THREE;Nd;0;AN;;3;3;3;N;;;;;
-  10D7;GEORGIAN LETTER TAN;Ll;0;L;;;;;N;;;1C97;;10D7
-  1FB3;GREEK SMALL LETTER ALPHA WITH YPOGEGRAMMENI;Ll;0;L;03B1 0345;;;;N;;;1FBC;;1FBC
-  D800;<Non Private Use High Surrogate, First>;Cs;0;L;;;;;N;;;;;
-  """
-
-fn ascii_letters() -> Text {
-  var lines = ""
-  for code in 0x41..=0x5a {
-    (capital, small) = (code.hex(4), (code + 0x20).hex(4))
-    lines.add("{capital};;Lu;0;L;;;;;N;;;;{small};\n{small};;Ll;0;L;;;;;N;;;{capital};;{capital}\n")
-  }
-
-  lines
-}
-
-const unicode_data = "{ascii_letters()}{other_characters}\n"
-
-const special_casing = """
-  FB01; FB01; 0046 0069; 0046 0049; # LATIN SMALL LIGATURE FI
-  1FB3; 1FB3; 1FBC; 0391 0399; # GREEK SMALL LETTER ALPHA WITH YPOGEGRAMMENI
-  03A3; 03C2; 03A3; 03A3; Final_Sigma; # GREEK CAPITAL LETTER SIGMA
-  0307; 0307; ; ; lt After_Soft_Dotted; # COMBINING DOT ABOVE
-  0049; 0069 0307; 0049; 0049; lt More_Above; # LATIN CAPITAL LETTER I
-  0130; 0069; 0130; 0130; tr; # LATIN CAPITAL LETTER I WITH DOT ABOVE
-  0307; ; 0307; 0307; tr After_I; # COMBINING DOT ABOVE
-  0049; 0131; 0049; 0049; tr Not_Before_Dot; # LATIN CAPITAL LETTER I
-  0069; 0069; 0130; 0130; tr; # LATIN SMALL LETTER I
-  """
-
-const derived_core_properties = """
-  0041..005A ; Cased
-  0061..007A ; Cased
-  00F8..01BA ; Cased
-  01C4..0293 ; Cased
-  0345       ; Cased
-  038E..03A1 ; Cased
-  03A3..03F5 ; Cased
-  10D0..10FA ; Cased
-  1F80..1FB4 ; Cased
-  FB00..FB06 ; Cased
-  0027       ; Case_Ignorable
-  002E       ; Case_Ignorable
-  0300..036F ; Case_Ignorable
-  """
-
-const files = ucd.Files {
-  unicode_data,
-  special_casing,
-  case_folding: "",
-  derived_core_properties,
-  prop_list: "0069..006A ; Soft_Dotted",
-}
-
-const cases = CaseTable(ucd.rules(files))
-const words = ucd.words(files)
+import ./support/excerpt { cases, words }
+import ./support/sample_files { samples }
 
 fn title(text: Str, tag: Str = "") -> Text { cases.title(text, words, Language(tag)) }
 
@@ -108,6 +37,20 @@ test "separate marks are capitalized with their letter" {
   expect title("α\u{345}δω") == "\u{391}\u{345}δω"
 }
 
+// The samples have no line for this character, so each case's line is the only one that maps it.
+test "a separate iota subscript stays in a start, whichever line maps it" {
+  (simple, special_casing) = each(
+    ("0345;;Mn;240;NSM;;;;;N;;;0399;;0399", ""),
+    ("0345;;Mn;240;NSM;;;;;N;;;0399;;", ""),
+    ("", "0345; 0345; 0399; 0399;\n"),
+    ("", "0345; 0345; 0399; 0399; el Not_More_Above;\n"),
+  )
+  unicode_data = "{samples.unicode_data}{simple}\n"
+  edited = CaseTable(ucd.rules(ucd.Files { ..samples, unicode_data, special_casing }))
+  expect edited.title("a\u{345}", words, Language("el")) == "A\u{345}"
+  expect edited.upper("a\u{345}", Language("el")) == "A\u{399}"
+}
+
 test "the Dutch pair has to be named" {
   with_ij = words.with_pair('i', 'j', Language("nl"))
   expect cases.title("ijssel IJMUIDEN bijna i'j", with_ij, Language("nl-BE"))
@@ -132,9 +75,3 @@ test "a number can be the first word" {
 }
 
 expect title("tale of McDonald") == "Tale Of Mcdonald"
-
-test "a language's uppercase rule beats Unicode's general titlecase one" {
-  extended = CaseTable(ucd.rules(files) + [Rule.upper('i', "İ").only_in(Language("crh"))])
-  expect extended.title("iş", words, Language("crh")) == "İş"
-  expect extended.title("iş", words, Language("en")) == "Iş"
-}

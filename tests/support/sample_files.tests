@@ -1,4 +1,5 @@
-// Five small files that are laid out as Unicode's own, for tests that edit one of them.
+// Five small files that are laid out as Unicode's own, for tests that edit one of them. Some
+// tests try every byte, code or pair of lines, so longer files belong in the excerpt.
 
 import lettercase/ucd
 import ./failures { failure_of }
