@@ -21,9 +21,26 @@ converts() {
   cmp "$work/expected" "$work/printed"
 }
 
+converts upper tr "diyi ﬁ" "dİYİ FI"
 converts lower tr "DİYARBAKIR ΣΣ" "diyarbakır σς"
 converts fold "" "I ΣΣ" "i σσ"
 converts fold tr "I-I Σ_Σ" "ııσ_σ" "- "
 converts fold "" "I-i ΣΣ" " σσ" "-i"
 converts title tr "iYARBAKIR ΣΣ" "İyarbakır Σς"
 converts title nl "ijK DiJK" "IJk Dijk"
+
+# Takes arguments that aren't a valid command.
+prints_usage() {
+  status=0
+  "$work/convert" tests/ucd "$@" > "$work/printed" 2> "$work/logged" || status=$?
+  test "$status" -eq 2
+  test ! -s "$work/printed"
+  diff -u - "$work/logged" <<'END'
+usage: convert UCD_FOLDER upper|lower|fold|title LANGUAGE FILE
+       convert UCD_FOLDER fold LANGUAGE FILE CHARACTERS_TO_IGNORE
+END
+}
+
+prints_usage shout en "$work/input"
+prints_usage upper en
+prints_usage upper en "$work/input" "-"

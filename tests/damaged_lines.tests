@@ -119,6 +119,13 @@ test "blank fields and a comment may follow a line's last field" {
   expect cases.upper("ß", Language("en")) == "SS"
 }
 
+test "a stray semicolon in UnicodeData.txt moves a mapping, if the sixteenth field is then blank" {
+  shifted = samples.unicode_data.replace("N;;;;0061;", "N;;;;;0061;")
+  cases = CaseTable(ucd.rules(samples_with(:unicode_data, shifted)))
+  expect cases.lower("A") == "A"
+  expect cases.title("A", ucd.words(samples)) == "a"
+}
+
 test "a property file may have more fields" {
   extended = "{samples.derived_core_properties}094D ; InCB; Linker\n"
   expect ucd.rules(samples_with(:derived_core_properties, extended)) == ucd.rules(samples)

@@ -41,6 +41,19 @@ test "ignoring accents doesn't normalize" {
   expect not cases.equals_ignoring_case("CAF\u{c9}", "Cafe", ignoring: accents)
 }
 
+test "ignoring accents loses a match on the iota subscript, which has a fold rule" {
+  (joined, separate) = ("\u{1fb3}", "α\u{345}")
+  expect cases.equals_ignoring_case(joined, separate)
+  expect cases.fold(joined, ignoring: accents) == "αι"
+  expect cases.fold(separate, ignoring: accents) == "α"
+  expect not cases.equals_ignoring_case(joined, separate, ignoring: accents)
+}
+
+test "a one-character letter loses its accents only if folding separates them" {
+  expect cases.fold("\u{390}", ignoring: accents) == "ι"
+  expect cases.fold("\u{3ac}", ignoring: accents) == "\u{3ac}"
+}
+
 test "a set means just the characters that it holds" {
   separators = CharSet.of("- ")
   expect cases.equals_ignoring_case("Jean-Luc", each("JEAN LUC", "jeanluc"), ignoring: separators)

@@ -1,6 +1,8 @@
 // Reads DerivedCoreProperties.txt and PropList.txt.
 
+import lettercase { CaseTable }
 import lettercase/ucd
+import ./support/excerpt { files, words }
 import ./support/failures { failure_of }
 import ./support/sample_files { samples, samples_with }
 
@@ -8,6 +10,13 @@ test "only a property with exactly the right name counts" {
   line = "0020; {each("Changes_When_Lowercased", "Cased_Letter", "Other_Cased")}"
   extended = "{samples.derived_core_properties}{line}"
   expect ucd.rules(samples_with(:derived_core_properties, extended)) == ucd.rules(samples)
+}
+
+test "a malformed code passes in the line of a property that isn't used" {
+  derived_core_properties = "{files.derived_core_properties}\n2B ; Math\n"
+  extended = ucd.Files { ..files, derived_core_properties }
+  expect CaseTable(ucd.rules(extended)).lower("ΑΣ") == "ας"
+  expect ucd.words(extended).letters == words.letters
 }
 
 test "a context is refused if the files lack its property" {

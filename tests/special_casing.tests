@@ -53,6 +53,13 @@ test "a line for one language doesn't reach another" {
   expect cases.upper("i i\u{307}", other) == "I I\u{307}"
 }
 
+test "the Turkish lines reach a locale, but not an alias or a list's second language" {
+  expect cases.upper("izmir", Language("tr_TR.UTF-8")) == "İZMİR"
+
+  other = Language(each("tur", "Turkish_Turkey.1254", "en_US.UTF-8,tr_TR.UTF-8"))
+  expect cases.upper("izmir", other) == "IZMIR"
+}
+
 test "a line's language may be any tag, before or after its context" {
   tag = each("TR", "crh", "az_Latn", "az-Latn-AZ")
   conditions = each("{tag} After_I", "After_I {tag}")

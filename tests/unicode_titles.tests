@@ -21,6 +21,10 @@ test "words are made of cased characters and decimal digits, with ignorable ones
   expect title("\u{663}A ²a \u{345}a") == "\u{663}a ²A \u{345}A"
 }
 
+test "a letter that's neither cased nor case-ignorable splits a word" {
+  expect title("n\u{1c0}uu O'BRIEN") == "N\u{1c0}Uu O'brien"
+}
+
 test "a digit is a letter only for titlecasing, and not for a final sigma" {
   expect title("1Σ ΩΣ1") == "1σ Ως1"
 }
@@ -57,6 +61,11 @@ test "the Dutch pair has to be named" {
     == "IJssel IJmuiden Bijna I'j"
   expect cases.title("ijssel", with_ij, Language("de")) == "Ijssel"
   expect title("ijssel", "nl") == "Ijssel"
+}
+
+test "a pair that's named in capitals doesn't match" {
+  capitals = words.with_pair('I', 'J', Language("nl"))
+  expect cases.title("ijssel IJSSEL", capitals, Language("nl")) == "Ijssel Ijssel"
 }
 
 test "a heading can keep its capitals, or have just its first word capitalized" {
