@@ -186,20 +186,35 @@ fn is_stable(entries: [Entry], dialect: Dialect) -> Bool {
   })
 }
 
-// The table grows by each rule that keeps it stable, since few large random tables are.
-test "folds match the model, and just the unstable ones are refused" (drawn: List<Entry>) {
-  alphabet = spell(Letter.all)
-  var entries = List<Entry>()
-  for next in drawn {
-    entries.push(Entry { ..next, operation: :fold, looks: [none, none] })
-    rules = entries.map(entry => entry.rule())
-    if not Dialect.all.all(dialect => is_stable(entries, dialect)) {
-      expect CaseTable(rules) fails :chain(_)
-      _ = entries.pop()
-      continue
-    }
+// The tables that were tried on the way to a large stable one, which is the last of `stable`.
+type FoldTables { stable: List<List<Entry>>, unstable: List<List<Entry>> }
 
-    cases = CaseTable(rules)
+// A table grows by each rule that keeps it stable, since few large random tables are.
+fn fold_tables(drawn: [Entry]) -> FoldTables {
+  var tables = FoldTables { stable: [[]], unstable: [] }
+  for next in drawn {
+    entries = tables.largest_stable() + [Entry { ..next, operation: :fold, looks: [none, none] }]
+    if Dialect.all.all(dialect => is_stable(entries, dialect)) {
+      tables.stable.push(entries)
+    } else {
+      tables.unstable.push(entries)
+    }
+  }
+
+  tables
+}
+
+fn FoldTables.largest_stable(self) -> [Entry] { @stable[@stable.size - 1] }
+
+test "folds match the model, and just the unstable ones are refused" (drawn: List<Entry>) {
+  tables = fold_tables(drawn)
+  for entries in tables.unstable {
+    expect CaseTable(entries.map(entry => entry.rule())) fails :chain(_)
+  }
+
+  alphabet = spell(Letter.all)
+  for entries in tables.stable {
+    cases = CaseTable(entries.map(entry => entry.rule()))
     for dialect in Dialect.all {
       expect cases.fold(alphabet, Language(dialect.tag)) == model_fold(entries, dialect, alphabet)
     }
@@ -222,18 +237,9 @@ fn model_ignoring(entries: [Entry], dialect: Dialect, ignored: [Char], text: Str
   if folded == text { folded } else { model_ignoring(entries, dialect, ignored, folded) }
 }
 
-fn stable_folds(drawn: [Entry]) -> List<Entry> {
-  var entries = List<Entry>()
-  for next in drawn {
-    entries.push(Entry { ..next, operation: :fold, looks: [none, none] })
-    if not Dialect.all.all(dialect => is_stable(entries, dialect)) { _ = entries.pop() }
-  }
-
-  entries
-}
-
 test "ignoring any set matches the model" (drawn: List<Entry>, a: List<Letter>, b: [Letter; 2]) {
-  entries = stable_folds(drawn)
+  tables = fold_tables(drawn)
+  entries = tables.largest_stable()
   cases = CaseTable(entries.map(entry => entry.rule()))
   for subset in 0..16 {
     ignored = Letter.all.filter(letter => ((subset >> Int(letter)) & 1) == 1).map(glyph)
