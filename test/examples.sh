@@ -2,13 +2,12 @@
 # Runs the programs in examples/, and compares what they print.
 set -eu
 
+. test/support/comments.sh
+
 work=$(mktemp -d)
 trap 'rm -rf "$work"' EXIT
 
-# The comment after each print says what it prints.
-sed -n 's|^ *Console\.print(.*) *// ||p' examples/basic.stet > "$work/expected"
-stet run examples/basic.stet > "$work/printed"
-diff -u "$work/expected" "$work/printed"
+prints_its_comments examples/basic.stet stet run examples/basic.stet
 
 stet build examples/convert.stet --dev -o "$work/convert"
 
@@ -17,7 +16,7 @@ stet build examples/convert.stet --dev -o "$work/convert"
 converts() {
   yes "$3" | head -n 1000000 > "$work/input"
   yes "$4" | head -n 1000000 > "$work/expected"
-  "$work/convert" tests/ucd "$1" "$2" "$work/input" ${5+"$5"} > "$work/printed"
+  "$work/convert" test/support/ucd "$1" "$2" "$work/input" ${5+"$5"} > "$work/printed"
   cmp "$work/expected" "$work/printed"
 }
 
@@ -32,7 +31,7 @@ converts title nl "ijK DiJK" "IJk Dijk"
 # Takes arguments that aren't a valid command.
 prints_usage() {
   status=0
-  "$work/convert" tests/ucd "$@" > "$work/printed" 2> "$work/logged" || status=$?
+  "$work/convert" test/support/ucd "$@" > "$work/printed" 2> "$work/logged" || status=$?
   test "$status" -eq 2
   test ! -s "$work/printed"
   diff -u - "$work/logged" <<'END'

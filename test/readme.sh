@@ -11,7 +11,7 @@ awk '
 ' "$package/README.md"
 
 # The README's second program reads Unicode's files, and says to grant that with this line.
-cp "$package"/tests/ucd/*.txt ucd/
+cp "$package"/test/support/ucd/*.txt ucd/
 awk '{ print } /^limits / { print "  may read ucd/" }' package.stet > ../package.granted
 mv ../package.granted package.stet
 

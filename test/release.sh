@@ -27,17 +27,19 @@ fn main() {
 }
 END
 
-releases <<'END'
-import text/lettercase { CaseTable, Language }
-import text/lettercase/ucd
-
-const unicode_data: Str = embed "../ucd/UnicodeData.txt"
+embedded_files='const unicode_data: Str = embed "../ucd/UnicodeData.txt"
 const special_casing: Str = embed "../ucd/SpecialCasing.txt"
 const case_folding: Str = embed "../ucd/CaseFolding.txt"
 const derived_core_properties: Str = embed "../ucd/DerivedCoreProperties.txt"
 const prop_list: Str = embed "../ucd/PropList.txt"
 const files =
-  ucd.Files { unicode_data, special_casing, case_folding, derived_core_properties, prop_list }
+  ucd.Files { unicode_data, special_casing, case_folding, derived_core_properties, prop_list }'
+
+releases <<END
+import text/lettercase { CaseTable, Language }
+import text/lettercase/ucd
+
+$embedded_files
 
 const cases = CaseTable(ucd.rules(files))
 
@@ -48,19 +50,13 @@ END
 
 # The package's proofs have to hold for an importer too. This program's own proofs rest on them, for
 # every call that builds or uses a table.
-releases <<'END'
+releases <<END
 must not panic
 
 import text/lettercase { CaseTable, CharSet, Condition, Language, Rule, Words }
 import text/lettercase/ucd
 
-const unicode_data: Str = embed "../ucd/UnicodeData.txt"
-const special_casing: Str = embed "../ucd/SpecialCasing.txt"
-const case_folding: Str = embed "../ucd/CaseFolding.txt"
-const derived_core_properties: Str = embed "../ucd/DerivedCoreProperties.txt"
-const prop_list: Str = embed "../ucd/PropList.txt"
-const files =
-  ucd.Files { unicode_data, special_casing, case_folding, derived_core_properties, prop_list }
+$embedded_files
 
 const standard = CaseTable(ucd.rules(files))
 

@@ -2,6 +2,8 @@
 # mistakes only show in someone else's project, such as an import from the package's root, or a proof
 # that doesn't hold for an importer.
 
+. test/support/comments.sh
+
 package=$PWD
 work=$(mktemp -d)
 trap 'rm -rf "$work"' EXIT
@@ -12,13 +14,10 @@ cd user
 stet add "$package" text/lettercase
 mkdir ucd
 
-# Reads a program, and proves, releases and runs it. The comment after each print says what it prints.
+# Reads a program, and proves, releases and runs it.
 releases() {
   cat > src/main.stet
-  sed -n 's|^ *Console\.print(.*) *// ||p' src/main.stet > ../expected
-  test -s ../expected
   stet prove
   stet release
-  out/main > ../printed
-  diff -u ../expected ../printed
+  prints_its_comments src/main.stet out/main
 }
