@@ -106,21 +106,16 @@ fn simple_rules(characters: [Record]) -> List<Rule> {
   for record in characters {
     upper = record.sequence(upper_column)
     lower = record.sequence(lower_column)
-    title = simple_title(record, upper)
+
+    // If a titlecase mapping were lost, an uppercase one would take its place.
+    title =
+      record.sequence(title_column, if_cut: if upper.is_empty() { :accept_empty } else { :refuse })
     if not upper.is_empty() { found.push(Rule.upper(record.char(0), upper)) }
     if not lower.is_empty() { found.push(Rule.lower(record.char(0), lower)) }
     if not title.is_empty() { found.push(Rule.title(record.char(0), title)) }
   }
 
   found
-}
-
-// This is the last column, so in a file with no last line break, an empty one may have been cut
-// off. That's refused if an uppercase mapping would take its place. Otherwise it could only lose a
-// rule, as any excerpt does.
-fn simple_title(record: Record, upper: Str) -> Text {
-  if upper.is_empty() and record.possibly_cut_field(title_column).is_empty() { return "" }
-  record.sequence(title_column)
 }
 
 // The files capitalize a separate iota subscript as a full iota, which would put a second capital
@@ -133,8 +128,7 @@ fn keep_iota_subscript(take mappings: List<Rule>) -> List<Rule> {
 }
 
 fn with_property(lines: [Record], name: Str) -> CharSet {
-  // A name that was cut short only leaves its line out.
-  characters_of(lines.filter(record => record.possibly_cut_field(1) == name))
+  characters_of(lines.filter(record => record.field(1, if_cut: :accept) == name))
 }
 
 // An empty property usually means that the wrong file was passed, and would give wrong answers.

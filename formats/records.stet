@@ -31,20 +31,30 @@ InvalidLine is Shown {
   }
 }
 
-// A record is unfinished if its last field runs into the end of the file, with no comment or line
-// break after it.
-pub type Record { file: Str, line: Int, fields: List<Str>, is_unfinished: Bool }
+// A field may have been cut if it runs into the end of the file, with no comment or line break
+// after it. Reading such a field refuses the file as cut short, unless the reader can show that no
+// harm would come of it.
+pub type IfCut =
+  | refuse        // What's left could be another mapping, or a rule for every language.
+  | accept_empty  // Losing all of this field only loses a rule, as any excerpt does.
+  | accept        // Losing any of this field only leaves its line out.
+
+// `cut_column` is the column of the field that may have been cut, if there is one.
+pub type Record { file: Str, line: Int, fields: List<Str>, cut_column: Int? }
 
 // Leaves out blank lines and comments. With a `last_column`, any fields after it have to be blank,
 // since a stray semicolon or a lost line break would otherwise give a different rule.
 pub fn parse(file: Str, contents: Str, last_column: Size? = none) -> List<Record> {
   var records = List<Record>()
   lines = split_lines(contents)
+  ends_in_line_break = contents.ends_with("\n") or contents.ends_with("\r")
   for index, line in lines {
     (content, comment) = line.cut('#')
     if content.is_blank() { continue }
-    is_unfinished = comment is none and index == lines.size - 1 and not contents.ends_with("\n")
-    record = Record { file, line: index + 1, fields: content.split(';').list(), is_unfinished }
+    fields = content.split(';').list()
+    runs_into_end = index == lines.size - 1 and not ends_in_line_break and comment is none
+    cut_column = if runs_into_end { fields.size - 1 } else { none }
+    record = Record { file, line: index + 1, fields, cut_column }
     if last_column is some(last) and record.has_text_after(last) {
       fail record.error(:too_many_fields)
     }
@@ -55,8 +65,7 @@ pub fn parse(file: Str, contents: Str, last_column: Size? = none) -> List<Record
   records
 }
 
-// A line ends in LF, CR LF or a lone CR. A lone CR at the end of the file leaves an empty last
-// line.
+// A line ends in LF, CR LF or a lone CR.
 fn split_lines(contents: Str) -> List<Str> {
   var lines = List<Str>()
   for stretch in contents.lines() {
@@ -76,24 +85,26 @@ fn Record.has_text_after(self, column: Size) -> Bool {
   @has_field(column) and @fields[column + 1..].any(field => not field.is_blank())
 }
 
-// Refuses a field that may have lost its end, since what's left could be another mapping, or a
-// rule for every language.
-pub fn Record.field(self, column: Size) -> Str {
-  if @is_unfinished and column == @fields.size - 1 { fail @error(:cut_short) }
-  @possibly_cut_field(column)
+pub fn Record.field(self, column: Size, if_cut: IfCut = :refuse) -> Str {
+  field = (@fields.get(column) else fail @error(:too_few_fields)).trim()
+  if column == @cut_column and not accepts(if_cut, field) { fail @error(:cut_short) }
+  field
 }
 
-pub fn Record.possibly_cut_field(self, column: Size) -> Str {
-  field = @fields.get(column) else fail @error(:too_few_fields)
-  field.trim()
+fn accepts(if_cut: IfCut, field: Str) -> Bool {
+  match if_cut {
+    :refuse => false
+    :accept_empty => field.is_empty()
+    :accept => true
+  }
 }
 
 // Reads a code point, such as `00DF`.
 pub fn Record.char(self, column: Size) -> Char { @parse_char(@field(column)) }
 
 // Reads any number of code points, such as `0053 0053`.
-pub fn Record.sequence(self, column: Size) -> Text {
-  Text.from_chars(@field(column).words().map(word => @parse_char(word)))
+pub fn Record.sequence(self, column: Size, if_cut: IfCut = :refuse) -> Text {
+  Text.from_chars(@field(column, if_cut).words().map(word => @parse_char(word)))
 }
 
 // Reads a code point or a range of them, such as `0041..005A`.
