@@ -1,7 +1,7 @@
 // The layout that the Unicode Character Database's files share: a record on each line, with
 // semicolons between its fields and a comment after #.
 
-import ../core/char_set { CharRange }
+import ../core/char_set { CharRange, CharSet }
 
 // `file` is the file's standard name, and lines count from 1.
 pub data InvalidLine { file: Text, line: Int, problem: Problem }
@@ -41,6 +41,9 @@ pub type IfCut =
 
 // `cut_column` is the column of the field that may have been cut, if there is one.
 pub type Record { file: Str, line: Int, fields: List<Str>, cut_column: Int? }
+
+// In every file, a line begins with the character or the range that it's about.
+const code_column = 0
 
 // Leaves out blank lines and comments. With a `last_column`, any fields after it have to be blank,
 // since a stray semicolon or a lost line break would otherwise give a different rule.
@@ -99,17 +102,21 @@ fn accepts(if_cut: IfCut, field: Str) -> Bool {
   }
 }
 
-// Reads a code point, such as `00DF`.
-pub fn Record.char(self, column: Size) -> Char { @parse_char(@field(column)) }
+// Reads the line's own code point, such as `00DF`.
+pub fn Record.char(self) -> Char { @parse_char(@field(code_column)) }
 
 // Reads any number of code points, such as `0053 0053`.
 pub fn Record.sequence(self, column: Size, if_cut: IfCut = :refuse) -> Text {
   Text.from_chars(@field(column, if_cut).words().map(word => @parse_char(word)))
 }
 
-// Reads a code point or a range of them, such as `0041..005A`.
-pub fn Record.range(self, column: Size) -> CharRange {
-  field = @field(column)
+pub fn characters_of(lines: [Record]) -> CharSet {
+  CharSet.of_ranges(lines.map(record => record.range()))
+}
+
+// Reads the line's own code point or range of them, such as `0041..005A`.
+fn Record.range(self) -> CharRange {
+  field = @field(code_column)
   (first, last) = field.cut_text("..")
   range = CharRange { first: @parse_char(first), last: @parse_char(last else first) }
   if range.last < range.first { fail @error(:invalid_field(field)) }

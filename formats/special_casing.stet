@@ -4,14 +4,15 @@ import ../core/char_set { CharSet }
 import ../core/condition { Condition }
 import ../core/language { Language, subtag_separators }
 import ../core/rule { Rule }
+import ./properties { MissingProperty, Property }
 import ./records { Record }
 
 // The sets that the file's contexts are defined by.
-pub data Properties {
-  cased: CharSet,
-  case_ignorable: CharSet,
-  soft_dotted: CharSet,
-  marks_above: CharSet,
+pub data ContextSets {
+  cased: Property,
+  case_ignorable: Property,
+  soft_dotted: Property,
+  marks_above: Property,
   other_marks: CharSet,
 }
 
@@ -25,13 +26,13 @@ const title_column = 2
 const upper_column = 3
 const conditions_column = 4
 
-pub fn rules(contents: Str, properties: Properties) -> List<Rule> {
+pub fn rules(contents: Str, sets: ContextSets) -> List<Rule> {
   lines = records.parse("SpecialCasing.txt", contents, last_column: conditions_column)
-  lines.flat_map(record => line_rules(record, properties))
+  lines.flat_map(record => line_rules(record, sets))
 }
 
-fn line_rules(record: Record, properties: Properties) -> List<Rule> {
-  from = record.char(0)
+fn line_rules(record: Record, sets: ContextSets) -> List<Rule> {
+  from = record.char()
   lower = record.sequence(lower_column)
   upper = record.sequence(upper_column)
 
@@ -48,8 +49,10 @@ fn line_rules(record: Record, properties: Properties) -> List<Rule> {
     Rule.title(from, title).only_in(language),
   ]
   for ContextTest { context, is_negated } in tests {
-    if properties.missing_for(context) is some(name) { fail record.error(:missing_property(name)) }
-    conditions = properties.conditions(context)
+    conditions = sets.conditions(context) catch MissingProperty { name } {
+      fail record.error(:missing_property(name))
+    }
+
     found = if is_negated {
       // A context is absent if any one of its conditions fails, so each gets a rule of its own.
       found.flat_map(rule => conditions.map(condition => rule.when([condition.negated()])))
@@ -94,23 +97,12 @@ fn parse_language(word: Str) -> Language? {
   Language(word) catch _ { return none }
 }
 
-fn Properties.conditions(self, context: NamedContext) -> List<Condition> {
+fn ContextSets.conditions(self, context: NamedContext) -> List<Condition> {
   match context {
-    :final_sigma => Condition.ends_word(@cased, @case_ignorable)
-    :after_soft_dotted => [Condition.preceded_by(@soft_dotted, skipping: @other_marks)]
-    :more_above => [Condition.followed_by(@marks_above, skipping: @other_marks)]
+    :final_sigma => Condition.ends_word(@cased.needed(), @case_ignorable.needed())
+    :after_soft_dotted => [Condition.preceded_by(@soft_dotted.needed(), skipping: @other_marks)]
+    :more_above => [Condition.followed_by(@marks_above.needed(), skipping: @other_marks)]
     :before_dot => [Condition.followed_by(CharSet.of("\u{307}"), skipping: @other_marks)]
     :after_i => [Condition.preceded_by(CharSet.of("I"), skipping: @other_marks)]
-  }
-}
-
-// An empty property usually means that the wrong file was passed, and would give wrong answers.
-fn Properties.missing_for(self, context: NamedContext) -> Str? {
-  match context {
-    :final_sigma if @cased.is_empty() => "Cased"
-    :final_sigma if @case_ignorable.is_empty() => "Case_Ignorable"
-    :after_soft_dotted if @soft_dotted.is_empty() => "Soft_Dotted"
-    :more_above if @marks_above.is_empty() => "combining class 230"
-    else => none
   }
 }
