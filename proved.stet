@@ -163,7 +163,7 @@ pub proof fn unmapped_text_is_untouched(
 
   kept_text_is_unchanged(
     cases.rules(),
-    Request { operation: operation.rule_kind, language, chars: text.chars.remaining() },
+    Request { kind: operation.rule_kind, language, chars: text.chars.remaining() },
     text,
   )
 }
@@ -208,7 +208,7 @@ pub proof fn rest_is_lowercased_or_kept(request: TitleRequest, from: Int, to: In
   require 0 <= from <= to <= request.chars.size,
     every at in from..to { not request.is_capitalized(at) }
 
-  spec lower = Request { operation: :lower, language: request.language, chars: request.chars }
+  spec lower = Request { kind: :lower, language: request.language, chars: request.chars }
   spec skipped = converted(request.rules, lower, from)
   spec lowered = converted(request.rules, lower, to)
   claim skipped.is_prefix_of(lowered)
@@ -273,7 +273,7 @@ pub proof fn titlecase_rules_change_nothing_else(
   claim expected(before + titles + after, operation.rule_kind, text, language)
     == expected(before + after, operation.rule_kind, text, language)
 
-  spec request = Request { operation: operation.rule_kind, language, chars: text.chars.remaining() }
+  spec request = Request { kind: operation.rule_kind, language, chars: text.chars.remaining() }
   prefix_ignores_titles(before, titles, after, request, request.chars.size)
 }
 
@@ -292,7 +292,7 @@ pub proof fn titlecase_rules_change_no_loose_fold(
   claim extended.expected(text.bytes) == plain.expected(text.bytes)
 
   // Neither pass sees the titlecase rules.
-  spec first = Request { operation: :fold, language, chars: without(decoded(text.bytes), ignoring) }
+  spec first = Request { kind: :fold, language, chars: without(decoded(text.bytes), ignoring) }
   spec second = Request { ..first, chars: without(decoded(plain.one_pass(text.bytes)), ignoring) }
   prefix_ignores_titles(before, titles, after, first, first.chars.size)
 

@@ -16,7 +16,7 @@ pub spec fn FoldRequest.one_pass(self, text: [u8]) -> [u8] {
 }
 
 pub spec fn FoldRequest.by_rules(self, chars: [Char]) -> [u8] {
-  converted(@rules, Request { operation: :fold, language: @language, chars }, chars.size)
+  converted(@rules, Request { kind: :fold, language: @language, chars }, chars.size)
 }
 
 pub spec fn decoded(text: [u8]) -> [Char] { utf8_chars(text).map(code => char_of(code)) }

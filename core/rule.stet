@@ -14,7 +14,7 @@ pub table Operation | rule_kind: RuleKind {
 }
 
 // Replaces one character with any number of them, in text whose language `language` covers, if all
-// of the conditions hold.
+// of the conditions hold. Despite its name, `operation` is a RuleKind, so it can be `:title`.
 pub data Rule {
   operation: RuleKind,
   from: Char,
@@ -65,8 +65,8 @@ pub fn Rule.when(take self, conditions: [Condition]) -> Rule {
   self
 }
 
-pub spec fn Rule.maps(self, operation: RuleKind, from: Char, to: Str) -> Bool {
-  @operation == operation and @from == from and @to == to
+pub spec fn Rule.maps(self, kind: RuleKind, from: Char, to: Str) -> Bool {
+  @operation == kind and @from == from and @to == to
 }
 
 pub spec fn Rule.is_unrestricted(self) -> Bool {
@@ -74,12 +74,11 @@ pub spec fn Rule.is_unrestricted(self) -> Bool {
 }
 
 // A text, and what's to be done with its characters. `:title` asks for them to be capitalized.
-pub spec data Request { operation: RuleKind, language: Language, chars: List<Char> }
+pub spec data Request { kind: RuleKind, language: Language, chars: List<Char> }
 
 // Uppercase rules compete with titlecase ones to capitalize a character.
 pub spec fn applies(rule: Rule, request: Request, at: Int) -> Bool {
-  (rule.operation == request.operation
-      or (rule.operation == :upper and request.operation == :title))
+  (rule.operation == request.kind or (rule.operation == :upper and request.kind == :title))
     and request.chars.get(at) == rule.from
     and rule.language.covers(request.language)
     and rule.conditions.all(condition => condition.holds(request.chars, at))
@@ -125,9 +124,9 @@ pub spec fn converted(rules: [Rule], request: Request, count: Int) -> [u8] {
 }
 
 // What a whole text turns into.
-pub spec fn expected(rules: [Rule], operation: RuleKind, text: Str, language: Language) -> [u8] {
+pub spec fn expected(rules: [Rule], kind: RuleKind, text: Str, language: Language) -> [u8] {
   chars = text.chars.remaining()
-  converted(rules, Request { operation, language, chars }, chars.size)
+  converted(rules, Request { kind, language, chars }, chars.size)
 }
 
 // Of any two rules one beats the other, so there's at most one winner.

@@ -7,20 +7,20 @@ import ./rule {
   winner_is_used,
 }
 
-// A rule's id is its position in `rules`. Each operation has its own index, in RuleKind's order, so
+// A rule's id is its position in `rules`. Each kind has its own index, in RuleKind's order, so
 // that none is slowed by another's rules.
 pub type RuleIndex { pub readonly rules: List<Rule>, ids: [Map<Char, List<Size>>; 4] }
-  claim every operation: RuleKind { is_index_of(@ids[Int(operation)], @rules, operation) }
+  claim every kind: RuleKind { is_index_of(@ids[Int(kind)], @rules, kind) }
 
-spec fn is_index_of(index: Map<Char, List<Size>>, rules: [Rule], operation: RuleKind) -> Bool {
+spec fn is_index_of(index: Map<Char, List<Size>>, rules: [Rule], kind: RuleKind) -> Bool {
   has_only_rules = every char, ids in index {
     every id in ids {
-      id < rules.size and rules[id].from == char and competes(rules[id].operation, operation)
+      id < rules.size and rules[id].from == char and competes(rules[id].operation, kind)
     }
   }
 
   has_every_rule = every id in 0..rules.size {
-    if competes(rules[id].operation, operation) {
+    if competes(rules[id].operation, kind) {
       index.get(rules[id].from) is some(ids) and ids.has(id)
     }
   }
@@ -40,30 +40,30 @@ pub fn RuleIndex.new(take rules: List<Rule>) -> RuleIndex {
   RuleIndex { rules, ids }
 }
 
-fn index_for(rules: [Rule], operation: RuleKind) -> Map<Char, List<Size>> {
-  claim is_index_of(result, rules, operation)
+fn index_for(rules: [Rule], kind: RuleKind) -> Map<Char, List<Size>> {
+  claim is_index_of(result, rules, kind)
 
   var ids = Map<Char, List<Size>>()
   for id, rule in rules {
-    invariant is_index_of(ids, rules[..id], operation)
+    invariant is_index_of(ids, rules[..id], kind)
 
-    if competes(rule.operation, operation) { ids.get_or_insert(rule.from, []).push(id) }
+    if competes(rule.operation, kind) { ids.get_or_insert(rule.from, []).push(id) }
   }
 
   ids
 }
 
-pub fn RuleIndex.convert(self, operation: RuleKind, text: Str, language: Language) -> Text {
-  claim result.bytes == expected(@rules, operation, text, language)
+pub fn RuleIndex.convert(self, kind: RuleKind, text: Str, language: Language) -> Text {
+  claim result.bytes == expected(@rules, kind, text, language)
 
   var context = Context(text), output = ""
-  spec request = Request { operation, language, chars: context.chars }
+  spec request = Request { kind, language, chars: context.chars }
   output.reserve(text.size)
   for at in 0..context.chars.size {
     // The output so far is what the definition gives for the characters so far.
     invariant output.bytes == converted(@rules, request, at)
 
-    @add_replacement(edit output, operation, language, edit context, at)
+    @add_replacement(edit output, kind, language, edit context, at)
   }
 
   output
@@ -74,17 +74,17 @@ pub fn RuleIndex.convert(self, operation: RuleKind, text: Str, language: Languag
 pub inline fn RuleIndex.add_replacement(
   self,
   edit output: Text,
-  operation: RuleKind,
+  kind: RuleKind,
   language: Language,
   edit context: Context,
   at: Size,
 ) {
   require at < context.chars.size
-  spec request = Request { operation, language, chars: old context.chars }
+  spec request = Request { kind, language, chars: old context.chars }
   claim context.chars == old context.chars
   claim output.bytes == (old output).bytes + replacement(@rules, request, at)
 
-  match @winner(operation, language, edit context, at) {
+  match @winner(kind, language, edit context, at) {
     some(id) => {
       proof winner_is_used(@rules, id, request, at)
       output.add(@rules[id].to)
@@ -93,35 +93,35 @@ pub inline fn RuleIndex.add_replacement(
   }
 }
 
-// Returns the ids of a character's rules for an operation, in every language.
-fn RuleIndex.ids_for(self, operation: RuleKind, char: Char) -> [Size] {
+// Returns the ids of a character's rules that compete for a kind, in every language.
+fn RuleIndex.ids_for(self, kind: RuleKind, char: Char) -> [Size] {
   claim every id in result {
-    id < @rules.size and @rules[id].from == char and competes(@rules[id].operation, operation)
+    id < @rules.size and @rules[id].from == char and competes(@rules[id].operation, kind)
   }
 
   claim every id in 0..@rules.size {
-    if @rules[id].from == char and competes(@rules[id].operation, operation) { result.has(id) }
+    if @rules[id].from == char and competes(@rules[id].operation, kind) { result.has(id) }
   }
 
-  ids = @ids[Int(operation)].get(char) else return []
+  ids = @ids[Int(kind)].get(char) else return []
   ids
 }
 
 // Returns the id of the rule to use at this position, or none if no rule applies.
 inline fn RuleIndex.winner(
   self,
-  operation: RuleKind,
+  kind: RuleKind,
   language: Language,
   edit context: Context,
   at: Size,
 ) -> Size? {
   require at < context.chars.size
-  spec request = Request { operation, language, chars: old context.chars }
+  spec request = Request { kind, language, chars: old context.chars }
   claim context.chars == old context.chars
   claim if result is some(id) { is_winner(@rules, id, request, at) }
   claim if result is none { not @rules.any(rule => applies(rule, request, at)) }
 
-  ids = @ids_for(operation, context.chars[at])
+  ids = @ids_for(kind, context.chars[at])
   var best: Size? = none
   for done, id in ids {
     invariant if best is some(leader) {
@@ -143,8 +143,8 @@ inline fn RuleIndex.winner(
   best
 }
 
-fn competes(kind: RuleKind, operation: RuleKind) -> Bool {
-  kind == operation or (kind == :upper and operation == :title)
+fn competes(kind: RuleKind, wanted: RuleKind) -> Bool {
+  kind == wanted or (kind == :upper and wanted == :title)
 }
 
 // Of the rules that apply to a character, the one with the highest rank is used. The language

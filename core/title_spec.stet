@@ -44,8 +44,8 @@ pub spec fn TitleRequest.begins_word(self, at: Int) -> Bool {
 }
 
 // What the rules make of the character at this position, where conditions see the whole text.
-pub spec fn TitleRequest.mapped(self, operation: RuleKind, at: Int) -> [u8] {
-  replacement(@rules, Request { operation, language: @language, chars: @chars }, at)
+pub spec fn TitleRequest.mapped(self, kind: RuleKind, at: Int) -> [u8] {
+  replacement(@rules, Request { kind, language: @language, chars: @chars }, at)
 }
 
 pub spec fn TitleRequest.begins_pair(self, at: Int) -> Bool {

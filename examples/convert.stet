@@ -1,13 +1,15 @@
 // Converts a file by the Unicode Character Database, whose files are in a folder that you name.
 
 import io
-import lettercase { CaseTable, CharSet, Language, Operation }
+import lettercase { CaseTable, CharSet, Language }
 import lettercase/ucd
 
-// With no operation, the text is titlecased. Only folding ignores characters.
+type Command = upper | lower | fold | title
+
+// Only folding ignores characters.
 fn convert(
   folder: Path,
-  operation: Operation?,
+  command: Command,
   text: Str,
   language: Language,
   ignoring: CharSet,
@@ -21,10 +23,11 @@ fn convert(
   }
 
   cases = CaseTable(ucd.rules(files))
-  match operation {
-    some(:fold) => cases.fold(text, language, ignoring)
-    some(plain) => cases.convert(plain, text, language)
-    none => cases.title(text, ucd.words(files).with_pair('i', 'j', Language("nl")), language)
+  match command {
+    :upper => cases.upper(text, language)
+    :lower => cases.lower(text, language)
+    :fold => cases.fold(text, language, ignoring)
+    :title => cases.title(text, ucd.words(files).with_pair('i', 'j', Language("nl")), language)
   }
 }
 
@@ -36,15 +39,14 @@ fn usage() -> u8 {
 
 fn main() -> u8 {
   args = Env.args()
-  [folder, operation_name, tag, file, ..] = args else return usage()
-  operation = Operation.from_name(operation_name)
-  if operation is none and operation_name != "title" { return usage() }
+  [folder, command_name, tag, file, ..] = args else return usage()
+  command = Command.from_name(command_name) else return usage()
   ignoring = match args[4..] {
     [] => CharSet.of("")
-    [chars] if operation is some(:fold) => CharSet.of(chars)
+    [chars] if command == :fold => CharSet.of(chars)
     else => return usage()
   }
 
-  io.write_stdout(convert("{folder}", operation, io.read_text("{file}"), Language(tag), ignoring))
+  io.write_stdout(convert("{folder}", command, io.read_text("{file}"), Language(tag), ignoring))
   0
 }

@@ -20,7 +20,7 @@ proof fn prefix_ignores_titles(
   request: Request,
   count: Int,
 ) {
-  require request.operation != :title, every rule in titles { rule.operation == :title }
+  require request.kind != :title, every rule in titles { rule.operation == :title }
   claim converted(before + titles + after, request, count)
     == converted(before + after, request, count)
 
@@ -38,7 +38,7 @@ proof fn replacement_ignores_titles(
   request: Request,
   at: Int,
 ) {
-  require request.operation != :title, every rule in titles { rule.operation == :title }
+  require request.kind != :title, every rule in titles { rule.operation == :title }
 
   spec rules = before + after
   spec extended = before + titles + after

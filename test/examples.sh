@@ -11,7 +11,7 @@ prints_its_comments examples/basic.stet stet run examples/basic.stet
 
 stet build examples/convert.stet --dev -o "$work/convert"
 
-# Takes an operation, a language, a line, what it should become and any characters to ignore. The
+# Takes a command, a language, a line, what it should become and any characters to ignore. The
 # file has a million lines.
 converts() {
   yes "$3" | head -n 1000000 > "$work/input"

@@ -16,13 +16,7 @@ table Dialect | tag: Str {
 
 type Look { side: Side, wanted: [Letter; 2], skipping: [Letter; 2], is_negated: Bool }
 
-type Entry {
-  operation: RuleKind,
-  from: Letter,
-  to: [Letter?; 2],
-  dialect: Dialect,
-  looks: [Look?; 2],
-}
+type Entry { kind: RuleKind, from: Letter, to: [Letter?; 2], dialect: Dialect, looks: [Look?; 2] }
 
 // Each takes a different number of bytes.
 table glyph(letter: Letter) -> Char {
@@ -45,7 +39,7 @@ fn Entry.rule(self) -> Rule {
   })
 
   Rule {
-    operation: @operation,
+    operation: @kind,
     from: glyph(@from),
     to: @output(),
     language: Language(@dialect.tag),
@@ -87,10 +81,10 @@ fn model(entries: [Entry], dialect: Dialect, text: [Letter], at: Int) -> Text {
 }
 
 test "uppercase and lowercase match the model" (drawn: List<Entry>, text: List<Letter>) {
-  entries = drawn.filter(entry => entry.operation != :fold)
+  entries = drawn.filter(entry => entry.kind != :fold)
   cases = CaseTable(entries.map(entry => entry.rule()))
   for operation in [Operation.upper, Operation.lower] {
-    relevant = entries.filter(entry => entry.operation == operation.rule_kind)
+    relevant = entries.filter(entry => entry.kind == operation.rule_kind)
     for dialect in Dialect.all {
       expected = List.filled_by(text.size, at => model(relevant, dialect, text, at)).join("")
       expect cases.convert(operation, spell(text), Language(dialect.tag)) == expected
@@ -101,7 +95,7 @@ test "uppercase and lowercase match the model" (drawn: List<Entry>, text: List<L
 fn model_capital(entries: [Entry], dialect: Dialect, text: [Letter], at: Int) -> Text {
   for fallback in fallbacks(dialect) {
     for kind in [RuleKind.title, RuleKind.upper] {
-      relevant = entries.filter(entry => entry.operation == kind)
+      relevant = entries.filter(entry => entry.kind == kind)
       if model_in(relevant, fallback, text, at) is some(output) { return output }
     }
   }
@@ -144,7 +138,7 @@ fn model_title(
   dialect: Dialect,
   text: [Letter],
 ) -> Text {
-  lowers = entries.filter(entry => entry.operation == :lower)
+  lowers = entries.filter(entry => entry.kind == :lower)
   lowered = List.filled_by(text.size, at => model(lowers, dialect, text, at))
   var pieces = if options.keep_rest { text.map(letter => spell([letter])) } else { copy lowered }
   for first in 0..text.size {
@@ -164,7 +158,7 @@ fn model_title(
 }
 
 test "titlecase matches the model" (drawn: List<Entry>, spelling: Spelling, text: List<Letter>) {
-  entries = drawn.filter(entry => entry.operation != :fold)
+  entries = drawn.filter(entry => entry.kind != :fold)
   cases = CaseTable(entries.map(entry => entry.rule()))
   options = TitleOptions { first_word_only: each(false, true), keep_rest: each(false, true) }
   for dialect in Dialect.all {
@@ -193,7 +187,7 @@ type FoldTables { stable: List<List<Entry>>, unstable: List<List<Entry>> }
 fn fold_tables(drawn: [Entry]) -> FoldTables {
   var tables = FoldTables { stable: [[]], unstable: [] }
   for next in drawn {
-    entries = tables.largest_stable() + [Entry { ..next, operation: :fold, looks: [none, none] }]
+    entries = tables.largest_stable() + [Entry { ..next, kind: :fold, looks: [none, none] }]
     if Dialect.all.all(dialect => is_stable(entries, dialect)) {
       tables.stable.push(entries)
     } else {

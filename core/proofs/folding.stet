@@ -8,7 +8,7 @@ proof fn fold_ignores_context(rules: [Rule], text: Str, language: Language) {
   require has_no_conditions(rules), text.size <= Size.max_items()
   claim expected(rules, :fold, text, language) == folded_codes(rules, language, utf8_chars(text))
 
-  spec request = Request { operation: :fold, language, chars: text.chars.remaining() }
+  spec request = Request { kind: :fold, language, chars: text.chars.remaining() }
   chars_are_code_points(text)
   prefix_ignores_context(rules, request, utf8_chars(text), request.chars.size)
 }
@@ -19,7 +19,7 @@ proof fn chars_are_code_points(text: Str) {
 }
 
 proof fn prefix_ignores_context(rules: [Rule], request: Request, codes: [Int], count: Int) {
-  require has_no_conditions(rules), request.operation == :fold
+  require has_no_conditions(rules), request.kind == :fold
   require codes == request.chars.map(char => Int(char)), 0 <= count <= codes.size
   claim converted(rules, request, count) == folded_codes(rules, request.language, codes[..count])
 

@@ -8,7 +8,7 @@ proof fn by_rules_ignores_context(request: FoldRequest, chars: [Char]) {
   spec codes = chars.map(char => Int(char))
   claim request.by_rules(chars) == folded_codes(request.rules, request.language, codes)
 
-  spec plain = Request { operation: :fold, language: request.language, chars }
+  spec plain = Request { kind: :fold, language: request.language, chars }
   prefix_ignores_context(request.rules, plain, codes, chars.size)
 }
 
