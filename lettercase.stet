@@ -7,9 +7,9 @@ must not panic
 import ./core/case_table
 import ./core/char_set
 import ./core/condition
-import ./core/folding
 import ./core/language
 import ./core/rule
+import ./core/stability
 import ./core/titlecase
 import ./core/words
 
@@ -33,5 +33,5 @@ pub type TitleOptions = titlecase.TitleOptions
 
 // Failures.
 pub type InvalidLanguage = language.InvalidLanguage
-pub type UnstableFold = folding.UnstableFold
-pub type FoldChain = folding.FoldChain
+pub type UnstableFold = stability.UnstableFold
+pub type FoldChain = stability.FoldChain

@@ -6,7 +6,6 @@ import ./core/case_table { CaseTable }
 import ./core/char_set { CharSet }
 import ./core/condition { Condition, without }
 import ./core/fold_spec { FoldRequest, decoded, text_decodes_to_its_chars }
-import ./core/folding
 import ./core/language { Language }
 import ./core/rule {
   Operation, Request, Rule, applies, beats, converted, expected, is_winner, replacement,
@@ -27,7 +26,7 @@ pub proof fn folding_twice_changes_nothing(
   claim cases.fold(folded, language, ignoring) == folded
 
   spec request = FoldRequest { rules: cases.rules(), language, ignoring }
-  folding.third_pass_changes_nothing(request, text.bytes)
+  fold_spec.third_pass_changes_nothing(request, text.bytes)
 }
 
 pub proof fn order_never_changes_a_comparison(
@@ -54,7 +53,7 @@ pub proof fn text_equals_itself_and_its_fold(
   claim cases.equals_ignoring_case(text, folded, language, ignoring)
 
   spec request = FoldRequest { rules: cases.rules(), language, ignoring }
-  folding.third_pass_changes_nothing(request, text.bytes)
+  fold_spec.third_pass_changes_nothing(request, text.bytes)
 }
 
 pub proof fn equal_just_when_folded_alike(
@@ -114,7 +113,7 @@ pub proof fn other_characters_fold_as_with_no_set(
   spec request = FoldRequest { rules: cases.rules(), language, ignoring }
   text_decodes_to_its_chars(text)
   text_decodes_to_its_chars(folded)
-  folding.rules_keep_their_output(request, others.chars.remaining())
+  fold_spec.rules_keep_their_output(request, others.chars.remaining())
 }
 
 // A loose comparison finds what a strict one does, as İ and i with a dot above if it ignores
@@ -136,8 +135,8 @@ pub proof fn ignoring_unmapped_characters_loses_no_match(
   claim cases.equals_ignoring_case(a, b, language, ignoring)
 
   spec request = FoldRequest { rules: cases.rules(), language, ignoring }
-  folding.unmapped_can_be_ignored_later(request, a.chars.remaining())
-  folding.unmapped_can_be_ignored_later(request, b.chars.remaining())
+  fold_spec.unmapped_can_be_ignored_later(request, a.chars.remaining())
+  fold_spec.unmapped_can_be_ignored_later(request, b.chars.remaining())
   text_decodes_to_its_chars(a)
 }
 

@@ -1,11 +1,12 @@
 // Converts text by a list of rules.
 
 import ./char_set { CharSet }
-import ./fold_spec { FoldRequest }
-import ./folding { UnstableFold }
+import ./fold_spec { FoldRequest, empty_set_ignores_nothing, is_stable }
+import ./ignoring { fold_ignoring }
 import ./language { Language }
 import ./rule { Operation, Rule, expected }
 import ./rule_index { RuleIndex }
+import ./stability { UnstableFold, check_stable }
 import ./title_spec { title_request }
 import ./titlecase { TitleOptions }
 import ./words { Words }
@@ -13,16 +14,16 @@ import ./words { Words }
 const no_chars = CharSet.of("")
 
 pub type CaseTable { index: RuleIndex }
-  claim folding.is_stable(@index.rules)
+  claim is_stable(@index.rules)
 
 // Refuses rules by which folded text could change if it were folded again.
 pub fn CaseTable.new(take rules: List<Rule>) -> CaseTable fails UnstableFold {
-  claim succeeds == folding.is_stable(old rules)
+  claim succeeds == is_stable(old rules)
   claim if succeeds { result.rules() == old rules }
   claim terminates
 
   index = RuleIndex(rules)
-  folding.check_stable(index)
+  check_stable(index)
   CaseTable { index }
 }
 
@@ -71,11 +72,11 @@ pub inline fn CaseTable.fold(
   claim terminates
 
   if ignoring.is_empty() {
-    proof folding.empty_set_ignores_nothing(request, text)
+    proof empty_set_ignores_nothing(request, text)
     return @convert(:fold, text, language)
   }
 
-  folding.fold_ignoring(@index, text, language, ignoring)
+  fold_ignoring(@index, text, language, ignoring)
 }
 
 pub fn CaseTable.equals_ignoring_case(

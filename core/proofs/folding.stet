@@ -1,10 +1,11 @@
-// Why checking single characters in a few languages is enough for every text in every language.
+// Why fold_spec's two definitions of folding agree, if no fold rule has conditions.
 
-part of folding
+part of fold_spec
 
 // Without conditions, a text is folded one character at a time. Every real text meets the limit on
-// size, here and below. The proofs pass without it in this project, but not in a user's.
-proof fn fold_ignores_context(rules: [Rule], text: Str, language: Language) {
+// size, here and in `chars_are_code_points`. The proofs pass without it in this project, but not in
+// a user's.
+pub proof fn fold_ignores_context(rules: [Rule], text: Str, language: Language) {
   require has_no_conditions(rules), text.size <= Size.max_items()
   claim expected(rules, :fold, text, language) == folded_codes(rules, language, utf8_chars(text))
 
@@ -13,9 +14,14 @@ proof fn fold_ignores_context(rules: [Rule], text: Str, language: Language) {
   prefix_ignores_context(rules, request, utf8_chars(text), request.chars.size)
 }
 
-proof fn chars_are_code_points(text: Str) {
-  require text.size <= Size.max_items()
-  claim text.chars.remaining().map(char => Int(char)) == utf8_chars(text)
+proof fn by_rules_ignores_context(request: FoldRequest, chars: [Char]) {
+  require has_no_conditions(request.rules)
+
+  spec codes = chars.map(char => Int(char))
+  claim request.by_rules(chars) == folded_codes(request.rules, request.language, codes)
+
+  spec plain = Request { kind: :fold, language: request.language, chars }
+  prefix_ignores_context(request.rules, plain, codes, chars.size)
 }
 
 proof fn prefix_ignores_context(rules: [Rule], request: Request, codes: [Int], count: Int) {
@@ -26,90 +32,18 @@ proof fn prefix_ignores_context(rules: [Rule], request: Request, codes: [Int], c
   if count > 0 { prefix_ignores_context(rules, request, codes, count - 1) }
 }
 
-spec fn names_all_languages(rules: [Rule], languages: [Language]) -> Bool {
-  languages.has(Language.general()) and every rule in rules {
-    if rule.operation == :fold { languages.has(rule.language) }
-  }
+// One definition reads characters, and the other reads code points.
+
+proof fn chars_are_code_points(text: Str) {
+  require text.size <= Size.max_items()
+  claim text.chars.remaining().map(char => Int(char)) == utf8_chars(text)
 }
 
-proof fn named_languages_are_enough(rules: [Rule], named: [Language], language: Language) {
-  require names_all_languages(rules, named), every each in named { is_stable_in(rules, each) }
-  claim is_stable_in(rules, language)
-
-  spec nearest = narrowest_covering(named, language)
-  prove every rule in rules {
-    if rule.operation == :fold {
-      is_folded(rules, language, folded_code(rules, language, Int(rule.from)))
-    }
-  } by {
-    code_folds_alike(rules, language, nearest, Int(rule.from))
-    codes_fold_alike(
-      rules,
-      language,
-      nearest,
-      utf8_chars(folded_code(rules, language, Int(rule.from))),
-    )
-  }
+proof fn decoding_keeps_codes(text: [u8]) {
+  require is_utf8(text)
+  claim decoded(text).map(char => Int(char)) == utf8_chars(text)
 }
 
-spec fn narrowest_covering(named: [Language], language: Language) -> Language {
-  claim result.covers(language), result == Language.general() or named.has(result)
-  claim every each in named { each.covers(language) == each.covers(result) }
-
-  last = named.last() else return Language.general()
-  best = narrowest_covering(named[..named.size - 1], language)
-  if last.covers(language) and best.covers(last) { last } else { best }
-}
-
-spec fn have_same_folds(rules: [Rule], a: Language, b: Language) -> Bool {
-  every rule in rules {
-    if rule.operation == :fold { rule.language.covers(a) == rule.language.covers(b) }
-  }
-}
-
-proof fn code_folds_alike(rules: [Rule], a: Language, b: Language, code: Int) {
-  require have_same_folds(rules, a, b)
-  claim folded_code(rules, a, code) == folded_code(rules, b, code)
-}
-
-proof fn codes_fold_alike(rules: [Rule], a: Language, b: Language, codes: [Int]) {
-  require have_same_folds(rules, a, b)
-  claim folded_codes(rules, a, codes) == folded_codes(rules, b, codes)
-
-  if codes.last() is some(last) {
-    codes_fold_alike(rules, a, b, codes[..codes.size - 1])
-    code_folds_alike(rules, a, b, last)
-  }
-}
-
-proof fn chars_fold_once(rules: [Rule], language: Language, chars: [Char]) {
-  require is_stable_in(rules, language)
-
-  spec folded = folded_codes(rules, language, chars.map(char => Int(char)))
-  claim is_utf8(folded) and is_folded(rules, language, folded)
-
-  if chars.last() is some(last) {
-    spec earlier = chars[..chars.size - 1]
-    spec head = folded_codes(rules, language, earlier.map(char => Int(char)))
-    spec tail = folded_code(rules, language, Int(last))
-    chars_fold_once(rules, language, earlier)
-    char_folds_once(rules, language, last)
-    prove folded == head + tail
-    utf8_chars_join(head, tail)
-    folds_join(rules, language, utf8_chars(head), utf8_chars(tail))
-  }
-}
-
-proof fn char_folds_once(rules: [Rule], language: Language, char: Char) {
-  require is_stable_in(rules, language)
-
-  spec folded = folded_code(rules, language, Int(char))
-  claim is_utf8(folded) and is_folded(rules, language, folded)
-}
-
-proof fn folds_join(rules: [Rule], language: Language, a: [Int], b: [Int]) {
-  claim folded_codes(rules, language, a + b)
-    == folded_codes(rules, language, a) + folded_codes(rules, language, b)
-
-  if b.size > 0 { folds_join(rules, language, a, b[..b.size - 1]) }
+pub proof fn text_decodes_to_its_chars(text: Str) {
+  claim decoded(text.bytes) == text.chars.remaining()
 }
