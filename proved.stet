@@ -15,136 +15,7 @@ import ./core/title_spec { TitleRequest, title_request }
 import ./core/titlecase { TitleOptions }
 import ./core/words { Words }
 
-pub proof fn folding_twice_changes_nothing(
-  cases: CaseTable,
-  text: Str,
-  folded: Str,
-  language: Language,
-  ignoring: CharSet,
-) {
-  require folded == cases.fold(text, language, ignoring)
-  claim cases.fold(folded, language, ignoring) == folded
-
-  spec request = FoldRequest { rules: cases.rules(), language, ignoring }
-  fold_spec.third_pass_changes_nothing(request, text.bytes)
-}
-
-pub proof fn order_never_changes_a_comparison(
-  cases: CaseTable,
-  a: Str,
-  b: Str,
-  language: Language,
-  ignoring: CharSet,
-) {
-  claim cases.equals_ignoring_case(a, b, language, ignoring)
-    == cases.equals_ignoring_case(b, a, language, ignoring)
-}
-
-// So a name is always found, whether it was stored as it was written or folded.
-pub proof fn text_equals_itself_and_its_fold(
-  cases: CaseTable,
-  text: Str,
-  folded: Str,
-  language: Language,
-  ignoring: CharSet,
-) {
-  require folded == cases.fold(text, language, ignoring)
-  claim cases.equals_ignoring_case(text, text, language, ignoring)
-  claim cases.equals_ignoring_case(text, folded, language, ignoring)
-
-  spec request = FoldRequest { rules: cases.rules(), language, ignoring }
-  fold_spec.third_pass_changes_nothing(request, text.bytes)
-}
-
-pub proof fn equal_just_when_folded_alike(
-  cases: CaseTable,
-  a: Str,
-  b: Str,
-  language: Language,
-  ignoring: CharSet,
-) {
-  claim cases.equals_ignoring_case(a, b, language, ignoring)
-    == (cases.fold(a, language, ignoring) == cases.fold(b, language, ignoring))
-}
-
-// However many are put in, and wherever they go.
-pub proof fn ignored_characters_change_nothing(
-  cases: CaseTable,
-  text: Str,
-  padded: Str,
-  other: Str,
-  language: Language,
-  ignoring: CharSet,
-) {
-  require without(padded.chars.remaining(), ignoring) == without(text.chars.remaining(), ignoring)
-  claim cases.fold(padded, language, ignoring) == cases.fold(text, language, ignoring)
-  claim cases.equals_ignoring_case(padded, other, language, ignoring)
-    == cases.equals_ignoring_case(text, other, language, ignoring)
-
-  text_decodes_to_its_chars(text)
-}
-
-pub proof fn ignored_text_folds_to_nothing(
-  cases: CaseTable,
-  text: Str,
-  language: Language,
-  ignoring: CharSet,
-) {
-  require every char in text.chars.remaining() { ignoring.includes(char) }
-  claim cases.fold(text, language, ignoring) == ""
-
-  text_decodes_to_its_chars(text)
-}
-
-// Nothing else is lost or changed, unless a rule produces an ignored character.
-pub proof fn other_characters_fold_as_with_no_set(
-  cases: CaseTable,
-  text: Str,
-  others: Str,
-  folded: Str,
-  language: Language,
-  ignoring: CharSet,
-) {
-  require others.chars.remaining() == without(text.chars.remaining(), ignoring)
-  require folded == cases.fold(others, language)
-  require every char in folded.chars.remaining() { not ignoring.includes(char) }
-  claim cases.fold(text, language, ignoring) == folded
-
-  spec request = FoldRequest { rules: cases.rules(), language, ignoring }
-  text_decodes_to_its_chars(text)
-  text_decodes_to_its_chars(folded)
-  fold_spec.rules_keep_their_output(request, others.chars.remaining())
-}
-
-// A loose comparison finds what a strict one does, as İ and i with a dot above if it ignores
-// accents. That needs a set with no character that has a rule: ignoring A would part A from a.
-pub proof fn ignoring_unmapped_characters_loses_no_match(
-  cases: CaseTable,
-  a: Str,
-  b: Str,
-  language: Language,
-  ignoring: CharSet,
-) {
-  require every rule in cases.rules() {
-    if rule.operation == :fold and rule.language.covers(language) {
-      not ignoring.includes(rule.from)
-    }
-  }
-
-  require cases.equals_ignoring_case(a, b, language)
-  claim cases.equals_ignoring_case(a, b, language, ignoring)
-
-  spec request = FoldRequest { rules: cases.rules(), language, ignoring }
-  fold_spec.unmapped_can_be_ignored_later(request, a.chars.remaining())
-  fold_spec.unmapped_can_be_ignored_later(request, b.chars.remaining())
-  text_decodes_to_its_chars(a)
-}
-
-pub proof fn nothing_is_ignored_by_default(cases: CaseTable, a: Str, b: Str, language: Language) {
-  claim cases.fold(a, language).bytes == expected(cases.rules(), :fold, a, language)
-  claim cases.equals_ignoring_case(a, b, language)
-    == (cases.fold(a, language) == cases.fold(b, language))
-}
+// Rules
 
 pub proof fn unmapped_text_is_untouched(
   cases: CaseTable,
@@ -200,6 +71,133 @@ pub proof fn conditions_only_narrow_a_rule(
 ) {
   claim if applies(rule.when(added), request, at) { applies(rule, request, at) }
 }
+
+// Folding and comparing
+
+pub proof fn folding_twice_changes_nothing(
+  cases: CaseTable,
+  text: Str,
+  folded: Str,
+  language: Language,
+  ignoring: CharSet,
+) {
+  require folded == cases.fold(text, language, ignoring)
+  claim cases.fold(folded, language, ignoring) == folded
+
+  spec request = FoldRequest { rules: cases.rules(), language, ignoring }
+  fold_spec.third_pass_changes_nothing(request, text.bytes)
+}
+
+// So the order of the two texts never matters.
+pub proof fn equal_just_when_folded_alike(
+  cases: CaseTable,
+  a: Str,
+  b: Str,
+  language: Language,
+  ignoring: CharSet,
+) {
+  claim cases.equals_ignoring_case(a, b, language, ignoring)
+    == (cases.fold(a, language, ignoring) == cases.fold(b, language, ignoring))
+}
+
+// So a name is always found, whether it was stored as it was written or folded.
+pub proof fn text_equals_itself_and_its_fold(
+  cases: CaseTable,
+  text: Str,
+  folded: Str,
+  language: Language,
+  ignoring: CharSet,
+) {
+  require folded == cases.fold(text, language, ignoring)
+  claim cases.equals_ignoring_case(text, text, language, ignoring)
+  claim cases.equals_ignoring_case(text, folded, language, ignoring)
+
+  spec request = FoldRequest { rules: cases.rules(), language, ignoring }
+  fold_spec.third_pass_changes_nothing(request, text.bytes)
+}
+
+// Ignoring characters
+
+pub proof fn nothing_is_ignored_by_default(cases: CaseTable, a: Str, b: Str, language: Language) {
+  claim cases.fold(a, language).bytes == expected(cases.rules(), :fold, a, language)
+  claim cases.equals_ignoring_case(a, b, language)
+    == (cases.fold(a, language) == cases.fold(b, language))
+}
+
+// However many are put in, and wherever they go.
+pub proof fn ignored_characters_change_nothing(
+  cases: CaseTable,
+  text: Str,
+  padded: Str,
+  other: Str,
+  language: Language,
+  ignoring: CharSet,
+) {
+  require without(padded.chars.remaining(), ignoring) == without(text.chars.remaining(), ignoring)
+  claim cases.fold(padded, language, ignoring) == cases.fold(text, language, ignoring)
+  claim cases.equals_ignoring_case(padded, other, language, ignoring)
+    == cases.equals_ignoring_case(text, other, language, ignoring)
+
+  text_decodes_to_its_chars(text)
+}
+
+pub proof fn ignored_text_folds_to_nothing(
+  cases: CaseTable,
+  text: Str,
+  language: Language,
+  ignoring: CharSet,
+) {
+  require every char in text.chars.remaining() { ignoring.includes(char) }
+  claim cases.fold(text, language, ignoring) == ""
+
+  text_decodes_to_its_chars(text)
+}
+
+// Nothing else is lost or changed, unless a rule produces an ignored character.
+pub proof fn other_characters_fold_as_with_no_set(
+  cases: CaseTable,
+  text: Str,
+  others: Str,
+  folded: Str,
+  language: Language,
+  ignoring: CharSet,
+) {
+  require others.chars.remaining() == without(text.chars.remaining(), ignoring)
+  require folded == cases.fold(others, language)
+  require every char in folded.chars.remaining() { not ignoring.includes(char) }
+  claim cases.fold(text, language, ignoring) == folded
+
+  spec request = FoldRequest { rules: cases.rules(), language, ignoring }
+  text_decodes_to_its_chars(text)
+  text_decodes_to_its_chars(folded)
+  fold_spec.rules_keep_their_output(request, others.chars.remaining())
+}
+
+// Texts that are equal with no set stay equal with one, as İ and i with a dot above do if accents
+// are ignored. That needs a set with no character that has a rule: ignoring A would part A from a.
+pub proof fn ignoring_unmapped_characters_loses_no_match(
+  cases: CaseTable,
+  a: Str,
+  b: Str,
+  language: Language,
+  ignoring: CharSet,
+) {
+  require every rule in cases.rules() {
+    if rule.operation == :fold and rule.language.covers(language) {
+      not ignoring.includes(rule.from)
+    }
+  }
+
+  require cases.equals_ignoring_case(a, b, language)
+  claim cases.equals_ignoring_case(a, b, language, ignoring)
+
+  spec request = FoldRequest { rules: cases.rules(), language, ignoring }
+  fold_spec.unmapped_can_be_ignored_later(request, a.chars.remaining())
+  fold_spec.unmapped_can_be_ignored_later(request, b.chars.remaining())
+  text_decodes_to_its_chars(a)
+}
+
+// Titlecasing
 
 // A stretch with nothing capitalized gives the very bytes that it gives when the whole text is
 // lowercased, or its own bytes if the rest is kept.
@@ -276,7 +274,7 @@ pub proof fn titlecase_rules_change_nothing_else(
   prefix_ignores_titles(before, titles, after, request, request.chars.size)
 }
 
-pub proof fn titlecase_rules_change_no_loose_fold(
+pub proof fn titlecase_rules_change_nothing_when_ignoring(
   before: [Rule],
   titles: [Rule],
   after: [Rule],
