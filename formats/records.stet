@@ -39,8 +39,7 @@ pub type IfCut =
   | accept_empty  // Losing all of this field only loses a rule, as any excerpt does.
   | accept        // Losing any of this field only leaves its line out.
 
-// `cut_column` is the column of the field that may have been cut, if there is one.
-pub type Record { file: Str, line: Int, fields: List<Str>, cut_column: Int? }
+pub type Record { file: Str, line: Int, fields: List<Str>, runs_into_end: Bool }
 
 // In every file, a line begins with the character or the range that it's about.
 const code_column = 0
@@ -50,14 +49,11 @@ const code_column = 0
 pub fn parse(file: Str, contents: Str, last_column: Size? = none) -> List<Record> {
   var records = List<Record>()
   lines = split_lines(contents)
-  ends_in_line_break = contents.ends_with("\n") or contents.ends_with("\r")
   for index, line in lines {
     (content, comment) = line.cut('#')
     if content.is_blank() { continue }
-    fields = content.split(';').list()
-    runs_into_end = index == lines.size - 1 and not ends_in_line_break and comment is none
-    cut_column = if runs_into_end { fields.size - 1 } else { none }
-    record = Record { file, line: index + 1, fields, cut_column }
+    runs_into_end = comment is none and index == lines.size - 1 and not ends_in_line_break(contents)
+    record = Record { file, line: index + 1, fields: content.split(';').list(), runs_into_end }
     if last_column is some(last) and record.has_text_after(last) {
       fail record.error(:too_many_fields)
     }
@@ -78,6 +74,10 @@ fn split_lines(contents: Str) -> List<Str> {
   lines
 }
 
+fn ends_in_line_break(contents: Str) -> Bool {
+  contents.ends_with("\n") or contents.ends_with("\r")
+}
+
 pub fn Record.error(self, take problem: Problem) -> InvalidLine {
   InvalidLine { file: @file, line: @line, problem }
 }
@@ -90,7 +90,8 @@ fn Record.has_text_after(self, column: Size) -> Bool {
 
 pub fn Record.field(self, column: Size, if_cut: IfCut = :refuse) -> Str {
   field = (@fields.get(column) else fail @error(:too_few_fields)).trim()
-  if column == @cut_column and not accepts(if_cut, field) { fail @error(:cut_short) }
+  may_be_cut = @runs_into_end and column == @fields.size - 1
+  if may_be_cut and not accepts(if_cut, field) { fail @error(:cut_short) }
   field
 }
 
@@ -107,7 +108,9 @@ pub fn Record.char(self) -> Char { @parse_char(@field(code_column)) }
 
 // Reads any number of code points, such as `0053 0053`.
 pub fn Record.sequence(self, column: Size, if_cut: IfCut = :refuse) -> Text {
-  Text.from_chars(@field(column, if_cut).words().map(word => @parse_char(word)))
+  field = @field(column, if_cut)
+  if field.is_empty() { return "" }  // Most mappings are, and this makes reading them faster.
+  Text.from_chars(field.words().map(word => @parse_char(word)))
 }
 
 pub fn characters_of(lines: [Record]) -> CharSet {
