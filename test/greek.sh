@@ -21,5 +21,10 @@ END
   stet run "$work/main.stet"
 }
 
-awk '/^```$/ { exit } inside; /^```stet/ { inside = 1 }' README.md | check
+awk '
+  /^## Writing your own rules/ { in_section = 1 }
+  inside && /^```$/ { exit }
+  inside
+  in_section && /^```stet/ { inside = 1 }
+' README.md | check
 check < examples/basic.stet

@@ -10,7 +10,7 @@ awk '
   file { print > file }
 ' "$package/README.md"
 
-# The README's second program reads Unicode's files, and says to grant that with this line.
+# Most of the programs read Unicode's files, and the README says to grant that with this line.
 cp "$package"/test/support/ucd/*.txt ucd/
 awk '{ print } /^limits / { print "  may read ucd/" }' package.stet > ../package.granted
 mv ../package.granted package.stet
